@@ -1,0 +1,58 @@
+// The route as it was driven, and the correction of its odometer readings.
+//
+// A position is a distance from the start of the route, by the county's miles. So a road that's
+// driven twice has two positions for each spot, and a position carries on around a corner.
+import ./miles { Miles, Reading }
+
+// The drive from one turn to the next.
+pub data Leg {
+  road: Text,
+  from_mile: Reading,  // These two are the county's miles along the road.
+  to_mile: Reading,
+  odometer_start: Reading,
+  odometer_end: Reading,
+} where from_mile != to_mile, odometer_start <= odometer_end
+
+pub fn Leg.is_rising(self) -> Bool { @from_mile < @to_mile }
+
+pub fn Leg.length(self) -> Miles { (@to_mile - @from_mile).abs() }
+
+pub fn Leg.odometer_length(self) -> Miles { @odometer_end - @odometer_start }
+
+// Whether drift can explain the odometer's length for this leg: a tenth of the length, and a tenth
+// of a mile for the rounding at each end. More than that is a detour or a slip of the pen.
+pub fn Leg.is_plausible(self) -> Bool {
+  (@odometer_length() - @length()).abs() <= @length().div(10, :down) + 0.2
+}
+
+// Returns how far along the leg a reading was taken. The county's miles are known at both turns, so
+// the odometer's error is spread evenly between them.
+pub fn Leg.corrected(self, odometer: Reading) -> Miles {
+  require @odometer_start <= odometer <= @odometer_end
+
+  driven = @odometer_length().units
+  if driven == 0 { return 0 }
+  Miles.units((odometer - @odometer_start).units * @length().units / driven)
+}
+
+// Where a reading was taken.
+pub data Place { leg: Size, mile: Miles, position: Miles }
+
+pub data Route { legs: List<Leg> }
+
+// Returns none if the reading is before the route's start or after its end. A reading at a turn
+// belongs to the leg that ends there.
+pub fn Route.locate(self, odometer: Reading) -> Place? {
+  var leg_start: Miles = 0
+  for index, leg in @legs {
+    if leg.odometer_start <= odometer <= leg.odometer_end {
+      along = leg.corrected(odometer)
+      mile = if leg.is_rising() { leg.from_mile + along } else { leg.from_mile - along }
+      return Place { leg: index, mile, position: leg_start + along }
+    }
+
+    leg_start += leg.length()
+  }
+
+  none
+}

@@ -1,0 +1,41 @@
+fn leg(
+  from_mile: Reading,
+  to_mile: Reading,
+  odometer_start: Reading,
+  odometer_end: Reading,
+) -> Leg {
+  Leg { road: "Mill Rd", from_mile, to_mile, odometer_start, odometer_end }
+}
+
+// Two miles out and back. The odometer runs a tenth fast on the way out, and a tenth slow after.
+fn out_and_back() -> Route {
+  Route { legs: [leg(1, 3, 100, 102.2), leg(3, 1, 102.2, 104)] }
+}
+
+test "each leg's drift is corrected by its own turns" {
+  expect out_and_back().locate(101.1) == Place { leg: 0, mile: 2, position: 1 }
+  expect out_and_back().locate(103.1) == Place { leg: 1, mile: 2, position: 3 }
+}
+
+test "a reading at a turn is at the end of the leg before it" {
+  expect out_and_back().locate(100) == Place { leg: 0, mile: 1, position: 0 }
+  expect out_and_back().locate(102.2) == Place { leg: 0, mile: 3, position: 2 }
+  expect out_and_back().locate(104) == Place { leg: 1, mile: 1, position: 4 }
+}
+
+expect out_and_back().locate(each(99.999, 104.001)) is none
+
+test "a leg may be too short to move the odometer" {
+  route = Route { legs: [leg(0, 0.04, 7, 7), leg(0.04, 1.04, 7, 8)] }
+  expect route.locate(7) == Place { leg: 0, mile: 0, position: 0 }
+  expect route.locate(7.5) == Place { leg: 1, mile: 0.54, position: 0.54 }
+}
+
+test "the longest leg doesn't overflow" {
+  expect leg(0, 999_999.999, 0, 999_999.999).corrected(999_999.999) == 999_999.999
+}
+
+test "drift explains a tenth of a leg, and the rounding at its ends" {
+  expect leg(0, 2, 0, each(1.6, 2.4)).is_plausible()
+  expect not leg(0, 2, 0, each(1.599, 2.401)).is_plausible()
+}
