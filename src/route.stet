@@ -2,11 +2,13 @@
 //
 // A position is a distance from the start of the route, by the county's miles. So a road that's
 // driven twice has two positions for each spot, and a position carries on around a corner.
+import ./address { Side, Spot }
 import ./miles { Miles, Reading }
 
 // The drive from one turn to the next.
 pub data Leg {
   road: Text,
+  road_key: Text,
   from_mile: Reading,  // These two are the county's miles along the road.
   to_mile: Reading,
   odometer_start: Reading,
@@ -56,3 +58,33 @@ pub fn Route.locate(self, odometer: Reading) -> Place? {
 
   none
 }
+
+// The closest that one leg comes to a spot on its road.
+pub data Pass {
+  position: Miles,
+  shortfall: Miles,  // how far the spot is beyond the leg's end, or 0 if the leg drives by it
+  side: Side,        // as the carrier sees it
+}
+
+// Returns a pass for each leg on the spot's road.
+pub fn Route.passes(self, spot: Spot) -> List<Pass> {
+  var passes = List<Pass>(), leg_start: Miles = 0
+  for leg in @legs {
+    if leg.road_key == spot.road_key {
+      along = if leg.is_rising() { spot.mile - leg.from_mile } else { leg.from_mile - spot.mile }
+      closest = along.clamp(0, leg.length())
+      passes.push(Pass {
+        position: leg_start + closest,
+        shortfall: (along - closest).abs(),
+        side: if leg.is_rising() { spot.side } else { address.opposite(spot.side) },
+      })
+    }
+
+    leg_start += leg.length()
+  }
+
+  passes
+}
+
+// The distance by road from a position to the spot that's being passed.
+pub fn Pass.gap(self, position: Miles) -> Miles { (position - @position).abs() + @shortfall }

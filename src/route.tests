@@ -4,7 +4,7 @@ fn leg(
   odometer_start: Reading,
   odometer_end: Reading,
 ) -> Leg {
-  Leg { road: "Mill Rd", from_mile, to_mile, odometer_start, odometer_end }
+  Leg { road: "Mill Rd", road_key: "mill rd", from_mile, to_mile, odometer_start, odometer_end }
 }
 
 // Two miles out and back. The odometer runs a tenth fast on the way out, and a tenth slow after.
@@ -39,3 +39,17 @@ test "drift explains a tenth of a leg, and the rounding at its ends" {
   expect leg(0, 2, 0, each(1.6, 2.4)).is_plausible()
   expect not leg(0, 2, 0, each(1.599, 2.401)).is_plausible()
 }
+
+test "a road that's driven twice passes a spot twice, once on each side" {
+  expect out_and_back().passes(Spot { road_key: "mill rd", mile: 1.5, side: :right }) == [
+    Pass { position: 0.5, shortfall: 0, side: :right },
+    Pass { position: 3.5, shortfall: 0, side: :left },
+  ]
+}
+
+test "the gap to a spot beyond the turnaround includes the road that isn't driven" {
+  passes = out_and_back().passes(Spot { road_key: "mill rd", mile: 3.2, side: :left })
+  expect passes.map(pass => pass.gap(1.9)) == [0.3, 0.3]
+}
+
+expect out_and_back().passes(Spot { road_key: "oak rd", mile: 2, side: :left }).is_empty()

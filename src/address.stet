@@ -1,0 +1,52 @@
+// Street addresses, and what a house number says about where a home is.
+import ./miles { Miles }
+import ./spelling
+
+pub type HouseNumber = Int where 0 <= it <= 999_999
+
+pub data Address {
+  text: Text,  // as it was written, such as "1200A Mill Road"
+  number: HouseNumber,
+  suffix: Text,
+  road_key: Text,
+}
+
+// Reads a number, which may have letters after it, and then a road.
+pub fn parse(text: Str) -> Address? {
+  (first_word, some(road)) = text.cut(' ') else return none
+  digits_end = first_word.skip(0, digits)
+  number = try HouseNumber.of(try first_word[..digits_end].to_int())
+  suffix = first_word[digits_end..].lower_ascii()
+  road_key = spelling.road_key(road)
+  if road_key.is_empty() or not suffix.bytes.all(byte => byte.is_letter()) { return none }
+
+  Address { text, number, suffix, road_key }
+}
+
+const digits = ascii_set("0123456789")
+
+// Two spellings of one address have the same key.
+pub fn Address.key(self) -> Text { "{@number}{@suffix} {@road_key}" }
+
+pub type Side = left | right
+
+pub table opposite(side: Side) -> Side {
+  :left  => :right
+  :right => :left
+}
+
+pub type NumbersPerMile = Int where 1 <= it <= 999_999
+
+// The county's scheme. Its sides are as seen by someone who faces the higher numbers.
+pub data Numbering { per_mile: NumbersPerMile = 1000, odd_side: Side = :left }
+
+// A point on one side of a road.
+pub data Spot { road_key: Text, mile: Miles, side: Side }
+
+pub fn Numbering.spot(self, address: Address) -> Spot {
+  Spot {
+    road_key: address.road_key,
+    mile: Miles.units(address.number * 1000 / @per_mile),
+    side: if address.number % 2 == 1 { @odd_side } else { opposite(@odd_side) },
+  }
+}

@@ -1,0 +1,14 @@
+fn spot(numbering: Numbering, text: Str) -> Spot? { numbering.spot(try parse(text)) }
+
+expect parse(each("1200A Mill Road", "01200a  mill rd."))?.key() == "1200a mill rd"
+
+expect parse(each("", "1200", "1200 .", "Mill Rd", "-4 Mill Rd", "12.5 Mill Rd", "1000000 Mill Rd"))
+  is none
+
+test "a number gives the mile and the side" {
+  expect spot(Numbering {}, "1201 Mill Rd")
+    == Spot { road_key: "mill rd", mile: 1.201, side: :left }
+  expect spot(Numbering {}, "80 Mill Rd") == Spot { road_key: "mill rd", mile: 0.08, side: :right }
+  expect spot(Numbering { per_mile: 200, odd_side: :right }, "301 Mill Rd")
+    == Spot { road_key: "mill rd", mile: 1.505, side: :right }
+}
