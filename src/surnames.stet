@@ -1,0 +1,76 @@
+// The surnames on a box or a home, and how well two sets of them agree.
+import text_search
+import unicode
+
+// A key is in lower case with only its letters and digits, so O'Brien and OBrien have the same one.
+data Surname { key: Text, word_keys: List<Text> }
+
+pub type Surnames { pub readonly text: Text, names: List<Surname> }
+
+const between_names = ascii_set("/&")
+const between_words = ascii_set(" -")
+
+// Reads one surname, none, or a household's, as in "Miller/Garcia".
+pub fn Surnames.new(text: Str) -> Surnames {
+  folded = text_search.fold(text)
+  names = folded.split_in(between_names).map(name => Surname {
+    key: letters_of(name),
+    word_keys: name.split_in(between_words).map(letters_of),
+  })
+
+  Surnames { text, names: names.filter(name => not name.key.is_empty()) }
+}
+
+fn letters_of(name: Str) -> Text {
+  var letters = ""
+  for char in name.chars {
+    if unicode.is_letter(char) or char.is_digit() { letters.push_char(char) }
+  }
+
+  letters
+}
+
+pub fn Surnames.shares_one_with(self, other: Surnames) -> Bool {
+  @names.any(mine => other.names.any(theirs => mine.key == theirs.key))
+}
+
+// The cases run from the best evidence to the worst.
+pub table Likeness | is_match: Bool {
+  same             | true
+  alike            | true
+  unknown          | false
+  different        | false
+}
+
+pub fn Surnames.likeness(self, other: Surnames) -> Likeness {
+  if @names.is_empty() or other.names.is_empty() { return :unknown }
+  if @shares_one_with(other) { return :same }
+  is_alike = @names.any(mine => other.names.any(theirs => are_alike(mine, theirs)))
+  if is_alike { :alike } else { :different }
+}
+
+// Short names that are a letter apart, such as Hall and Hill, are usually different families.
+const shortest_misspelled = 5
+
+// Whether one name is a word of the other, as Smith is of Smith-Jones, or is a slip away from it.
+fn are_alike(first: Surname, second: Surname) -> Bool {
+  if first.word_keys.has(second.key) or second.word_keys.has(first.key) { return true }
+
+  first_letters = first.key.char_list()
+  second_letters = second.key.char_list()
+  max(first_letters.size, second_letters.size) >= shortest_misspelled
+    and is_one_slip_apart(first_letters, second_letters)
+}
+
+// A slip is a letter that's changed, added or dropped, or two neighbors that are swapped.
+fn is_one_slip_apart(first: [Char], second: [Char]) -> Bool {
+  var at = 0
+  while at < first.size and at < second.size and first[at] == second[at] { at += 1 }
+
+  a = first[at..]
+  b = second[at..]
+  if a.is_empty() or b.is_empty() { return a.size + b.size == 1 }
+
+  is_swap = a.size >= 2 and b.size >= 2 and a[0] == b[1] and a[1] == b[0] and a[2..] == b[2..]
+  is_swap or a[1..] == b[1..] or a[1..] == b or a == b[1..]
+}
