@@ -1,6 +1,7 @@
 // A CSV file that a person typed or exported, whose columns are found by their headings.
 import csv
 import unicode
+import ./address { Address }
 import ./miles { Reading }
 
 // Something that the file's author has to mend.
@@ -60,4 +61,9 @@ pub fn Row.text(self, column: Str) -> Str { @get(column) else fail @mistake("{co
 pub fn Row.reading(self, column: Str) -> Reading {
   miles.parse_reading(@text(column))
     else fail @mistake("{column} should be miles, from 0 to 999999.999")
+}
+
+// Returns none if the cell is blank.
+pub fn Row.address(self, column: Str) -> Address? {
+  address.parse(try @get(column)) else fail @mistake("{column} should be like 1200 Mill Rd")
 }

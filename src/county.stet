@@ -1,0 +1,46 @@
+// The county's list of addresses.
+import ./address { Address }
+import ./sheet { Row }
+import ./surnames { Surnames }
+
+pub data Home {
+  address: Address,
+  surnames: Surnames,
+  lane_end: Address?,  // where the home's lane meets the road, if it has one
+}
+
+// The boxes of the homes up a lane stand together at its end.
+pub fn Home.entrance(self) -> read Address { @lane_end else @address }
+
+pub type County { pub readonly homes: List<Home>, index_by_key: Map<Text, Size> }
+
+// Returns the index of the home with this address.
+pub fn County.find(self, wanted: Address) -> Size? { @index_by_key.get(wanted.key()) }
+
+pub fn read(text: Str) -> County {
+  var homes = List<Home>(), index_by_key = Map<Text, Size>()
+  for row in sheet.rows(text, ["number", "road", "surname"]) {
+    home = read_home(row)
+
+    // A home that was listed twice could be given two boxes.
+    key = home.address.key()
+    if index_by_key.has(key) { fail row.mistake("{home.address.text} is listed twice") }
+    index_by_key[key] = homes.size
+    homes.push(home)
+  }
+
+  County { homes, index_by_key }
+}
+
+fn read_home(row: Row) -> Home {
+  // With its space, "12 A" would be read as number 12 on a road whose name starts with A.
+  number = row.text("number").replace(" ", "")
+  home_address = address.parse("{number} {row.text("road")}")
+    else fail row.mistake("number and road should be like 1200 or 1200A, and Mill Rd")
+
+  Home {
+    address: home_address,
+    surnames: Surnames(row.get("surname") else ""),
+    lane_end: row.address("lane_end"),
+  }
+}

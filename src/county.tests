@@ -1,0 +1,28 @@
+import ./sheet { Mistake }
+
+fn read_rows(rows: Str) -> County { read("number,road,surname,lane_end\n{rows}") }
+
+test "a home up a lane is reached at the lane's end" {
+  homes = read_rows("12 A,Mill Rd,Lee\n300,Fox Ln,,1250 Mill Rd\n").homes
+  expect homes.map(home => home.address.text) == ["12A Mill Rd", "300 Fox Ln"]
+  expect homes.map(home => home.entrance().text) == ["12A Mill Rd", "1250 Mill Rd"]
+}
+
+test "an address may be listed only once, however it's spelled" {
+  expect read_rows("12,Mill Rd,Lee\n12A,Mill Rd,Lee\n12,MILL ROAD,Ng\n") fails Mistake {
+    line: 4,
+    message: "12 MILL ROAD is listed twice",
+  }
+}
+
+test "what isn't an address is refused" {
+  expect read_rows(each("twelve,Mill Rd,Lee", "12,,Lee", "1000000,Mill Rd,Lee")) fails Mistake {
+    line: 2,
+    ..,
+  }
+
+  expect read_rows("12,Fox Ln,Lee,Mill Rd") fails Mistake {
+    line: 2,
+    message: "lane_end should be like 1200 Mill Rd",
+  }
+}
