@@ -1,0 +1,99 @@
+// The boxes and the homes laid out along the route, and which homes each box could belong to.
+import ./address { Numbering }
+import ./book { Mailbox }
+import ./county { Home }
+import ./miles { Miles, Reading }
+import ./route { Pass, Place, Route }
+import ./surnames { Likeness }
+
+// The place is none if the box's reading isn't on the route.
+pub data PlacedBox { mailbox: Mailbox, place: Place? }
+
+pub data PlacedHome { home: Home, passes: List<Pass> }
+
+// How far a corrected reading may be from the truth.
+pub type Tolerance = Reading where it > 0
+
+// An odometer shows tenths, so a box's reading and a turn's may each be off by half of one.
+pub const default_tolerance: Tolerance = 0.1
+
+// Boxes and homes are referred to by their indexes in these lists.
+pub data Survey {
+  route: Route,
+  boxes: List<PlacedBox>,
+  homes: List<PlacedHome>,
+  tolerance: Tolerance,
+}
+
+pub fn Survey.new(
+  take driven: Route,
+  boxes: [Mailbox],
+  homes: [Home],
+  numbering: Numbering = Numbering {},
+  tolerance: Tolerance = default_tolerance,
+) -> Survey {
+  placed_boxes = boxes.map(mailbox => PlacedBox { mailbox, place: driven.locate(mailbox.odometer) })
+  placed_homes = homes.map(home => {
+    PlacedHome { home, passes: driven.passes(numbering.spot(home.entrance())) }
+  })
+
+  Survey { route: driven, boxes: placed_boxes, homes: placed_homes, tolerance }
+}
+
+// The distance by road from a box to the nearest pass of a home. It's none if either is off the
+// route.
+pub fn Survey.gap(self, box: Size, home: Size) -> Miles? {
+  place = try @boxes[box].place
+  nearest = try @homes[home].passes.min_by(pass => pass.gap(place.position))
+  nearest.gap(place.position)
+}
+
+// At a turnaround both passes are nearest, and a box there isn't across from either side.
+pub fn Survey.is_across(self, box: Size, home: Size) -> Bool {
+  place = @boxes[box].place else return false
+  gap = @gap(box, home) else return false
+  side = @boxes[box].mailbox.side
+  not @homes[home].passes.any(pass => pass.side == side and pass.gap(place.position) == gap)
+}
+
+// A home that's near enough to a box to be its own.
+pub data Candidate {
+  box: Size,
+  home: Size,
+  likeness: Likeness,
+  gap: Miles,
+  cost: Miles,  // the gap, and a penalty if the box is on the wrong side
+}
+
+// Lower is better. A surname outweighs any distance that's within reach.
+pub fn Candidate.rank(self) -> (Int, Miles) { (Int(@likeness), @cost) }
+
+// A matching surname makes up for a box that stands some way from its home.
+pub fn Survey.reach(self, likeness: Likeness) -> Miles {
+  if likeness.is_match { @tolerance * 3 } else { @tolerance }
+}
+
+pub fn Survey.roadside_penalty(self) -> Miles { @tolerance.div(2, :up) }
+
+// Returns the best first.
+pub fn Survey.candidates(self, box: Size) -> List<Candidate> {
+  var found = List<Candidate>()
+  for home, placed in @homes {
+    gap = @gap(box, home) else continue
+    if gap > @reach(:same) { continue }  // This saves comparing names with most of the county.
+    likeness = @boxes[box].mailbox.surnames.likeness(placed.home.surnames)
+    if gap > @reach(likeness) { continue }
+
+    // If the carrier never has a home on her right, its box has to be across the road, so the side
+    // says nothing against it.
+    is_wrong_side = @is_across(box, home) and placed.is_passed_on_the_right()
+    cost = if is_wrong_side { gap + @roadside_penalty() } else { gap }
+    found.push(Candidate { box, home, likeness, gap, cost })
+  }
+
+  found.sorted_by(candidate => candidate.rank())
+}
+
+fn PlacedHome.is_passed_on_the_right(self) -> Bool {
+  @passes.any(pass => pass.shortfall == 0 and pass.side == :right)
+}
