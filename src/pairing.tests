@@ -1,0 +1,89 @@
+import ./samples { one_way, out_and_back, survey_of }
+
+// Returns each box's house number, or a dash.
+fn numbers(route: Str, boxes: [Str], homes: [Str]) -> Text {
+  sample = survey_of(route, boxes, homes)
+  cells = pair(sample).map(paired => {
+    if paired is some(home) { "{sample.homes[home].home.address.number}" } else { Text("-") }
+  })
+
+  cells.join(" ")
+}
+
+const two_millers: [Str] = ["1000,Mill Rd,Miller", "1040,Mill Rd,Miller"]
+
+test "surnames sort out a cluster at a lane's end, in any order" {
+  homes = [
+    "100,Fox Ln,Lee,1001 Mill Rd",
+    "400,Fox Ln,Ng,1001 Mill Rd",
+    "900,Fox Ln,Ortiz,1001 Mill Rd",
+  ]
+  expect numbers(one_way, ["1,1,Ortiz", "2,1,Lee", "3,1,Ng"], homes) == "900 100 400"
+  expect numbers(one_way, ["1,1,", "2,1,Lee", "3,1,Ng"], homes) == "900 100 400"
+  expect numbers(one_way, ["1,1,", "2,1,", "3,1,Ng"], homes) == "- - 400"
+}
+
+test "a surname across the road beats a stranger on the box's side" {
+  expect numbers(out_and_back, ["1,1,Lee"], ["1000,Mill Rd,Ng", "1051,Mill Rd,Lee"]) == "1051"
+}
+
+test "with no surname, the roadside chooses between homes that face each other" {
+  homes = ["1000,Mill Rd,Ng", "1001,Mill Rd,Lee"]
+  expect numbers(out_and_back, ["1,1,", "2,3,"], homes) == "1000 1001"
+  expect numbers(one_way, ["1,1,"], homes) == "-"
+}
+
+test "a home that's passed twice goes to the box on its own side" {
+  boxes = ["1,1,Lee", "2,3,Lee"]
+  expect numbers(out_and_back, boxes, ["1000,Mill Rd,Lee"]) == "1000 -"
+  expect numbers(out_and_back, boxes, ["1001,Mill Rd,Lee"]) == "- 1001"
+}
+
+test "the box that loses its family's home isn't given a neighbor's" {
+  expect numbers(out_and_back, ["1,1,Lee", "2,3,Lee"], ["1000,Mill Rd,Lee", "1001,Mill Rd,Ng"])
+    == "1000 -"
+}
+
+test "a home has two boxes only if its address is written beside both" {
+  homes = ["1000,Mill Rd,Lee"]
+  expect numbers(out_and_back, ["1,1,Lee,,1000 Mill Rd", "2,3,Lee,,1000 Mill Rd"], homes)
+    == "1000 1000"
+  expect numbers(out_and_back, ["1,1,Lee", "2,3,Lee,,1000 Mill Rd"], homes) == "- 1000"
+}
+
+test "namesakes are left open until distance separates them" {
+  boxes = ["1,1,Miller", "2,1.1,Miller"]
+  expect numbers(one_way, boxes, two_millers) == "- -"
+  expect numbers(one_way, boxes, ["1000,Mill Rd,Miller", "1100,Mill Rd,Miller"]) == "- -"
+  expect numbers(one_way, boxes, ["998,Mill Rd,Miller", "1102,Mill Rd,Miller"]) == "- -"
+  expect numbers(
+    one_way,
+    ["1,1,Miller", "2,1.102,Miller"],
+    ["1000,Mill Rd,Miller", "1102,Mill Rd,Miller"],
+  ) == "1000 1102"
+}
+
+test "the roadside doesn't separate namesakes, with or without a name on the box" {
+  homes = ["1000,Mill Rd,Miller", "1001,Mill Rd,Miller"]
+  expect numbers(out_and_back, ["1,1,Miller", "2,3,Miller"], homes) == "- -"
+  expect numbers(out_and_back, ["1,1,", "2,3,"], homes) == "- -"
+}
+
+test "a namesake counts even if it's misspelled, or just out of reach" {
+  expect numbers(one_way, ["1,1,Miller"], ["1000,Mill Rd,Miller", "1040,Mill Rd,Miler"]) == "-"
+  expect numbers(one_way, ["1,1,Miller"], ["710,Mill Rd,Miller", "1310,Mill Rd,Miller"]) == "-"
+}
+
+test "settling one of two namesakes settles the other" {
+  expect numbers(one_way, ["1,1,Miller", "2,1,Miller,,1000 Mill Rd"], two_millers) == "1040 1000"
+}
+
+test "a home that's left to the carrier isn't given to a stranger meanwhile" {
+  expect numbers(one_way, ["1,1,Miller", "2,1,Ng"], ["1000,Mill Rd,Miller", "1040,Mill Rd,Miler"])
+    == "- -"
+}
+
+test "there may be no boxes, or no homes" {
+  expect numbers(one_way, [], two_millers) == ""
+  expect numbers(one_way, ["1,1,Miller"], []) == "-"
+}
