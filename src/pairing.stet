@@ -73,11 +73,11 @@ fn rivals(
 
 // Whether another home has the surname of the best one or of the box, and distance can't separate
 // the two. The roadside has no say, since either home's box may be across the road.
-fn is_close_namesake(survey: Survey, best: Candidate, other: Size) -> Bool {
+pub fn is_close_namesake(survey: Survey, best: Candidate, other: Size) -> Bool {
   gap = survey.gap(best.box, other) else return false
   if gap > best.gap + survey.tolerance { return false }
 
   names = survey.homes[other].home.surnames
   names.shares_one_with(survey.homes[best.home].home.surnames)
-    or survey.boxes[best.box].mailbox.surnames.likeness(names).is_match
+    or survey.likeness(best.box, other).is_match
 }

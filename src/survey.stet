@@ -48,6 +48,10 @@ pub fn Survey.gap(self, box: Size, home: Size) -> Miles? {
   nearest.gap(place.position)
 }
 
+pub fn Survey.likeness(self, box: Size, home: Size) -> Likeness {
+  @boxes[box].mailbox.surnames.likeness(@homes[home].home.surnames)
+}
+
 // At a turnaround both passes are nearest, and a box there isn't across from either side.
 pub fn Survey.is_across(self, box: Size, home: Size) -> Bool {
   place = @boxes[box].place else return false
@@ -81,7 +85,7 @@ pub fn Survey.candidates(self, box: Size) -> List<Candidate> {
   for home, placed in @homes {
     gap = @gap(box, home) else continue
     if gap > @reach(:same) { continue }  // This saves comparing names with most of the county.
-    likeness = @boxes[box].mailbox.surnames.likeness(placed.home.surnames)
+    likeness = @likeness(box, home)
     if gap > @reach(likeness) { continue }
 
     // If the carrier never has a home on her right, its box has to be across the road, so the side

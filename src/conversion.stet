@@ -1,0 +1,134 @@
+// The conversion list: each box with its home, and what the carrier should look at.
+import ./book { Mailbox }
+import ./miles { Miles }
+import ./pairing
+import ./survey { Survey }
+
+pub type Doubt =
+  | alike_surname
+  | no_surname
+  | different_surname
+  | far(Miles)
+  | contested(box: Size)                      // a box with no home may belong to this one
+  | family_elsewhere(home: Size, gap: Miles)  // a home with the surname and no box, out of reach
+  | off_route
+  | out_of_order
+  | implausible_leg
+
+pub data Stop {
+  mailbox: Mailbox,
+  home: Size?,
+  choices: List<Size>,  // the homes that a box with none might belong to
+  doubts: List<Doubt>,
+}
+
+pub type Status = confirmed | matched | check | settle | unmatched
+
+pub fn Stop.status(self) -> Status {
+  if @mailbox.written_home is not none { return :confirmed }
+  if @home is none {
+    return if @choices.is_empty() { :unmatched } else { :settle }
+  }
+
+  if @doubts.is_empty() { :matched } else { :check }
+}
+
+pub fn convert(survey: Survey) -> List<Stop> {
+  home_of = pairing.pair(survey)
+  has_box = List.filled_by(survey.homes.size, home => home_of.has(home))
+  choices = List.filled_by(home_of.size, box => {
+    if home_of[box] is none { choices_for(survey, box, has_box) } else { List<Size>() }
+  })
+
+  List.filled_by(home_of.size, box => Stop {
+    mailbox: survey.boxes[box].mailbox,
+    home: home_of[box],
+    choices: choices[box],
+    doubts: doubts_about(survey, box, home_of[box], choices, has_box),
+  })
+}
+
+// Lists the homes that have the box's surname. If they all have boxes, it adds the others nearby
+// that don't, and only as a last resort the strangers' homes that do.
+fn choices_for(survey: Survey, box: Size, has_box: [Bool]) -> List<Size> {
+  candidates = survey.candidates(box)
+  is_family_free = candidates.any(found => found.likeness.is_match and not has_box[found.home])
+  likely = candidates.filter(found => {
+    found.likeness.is_match or (not is_family_free and not has_box[found.home])
+  })
+
+  if likely.is_empty() { return candidates.map(found => found.home) }
+
+  // A namesake that kept the box from being paired may itself be out of reach.
+  var homes = likely.map(found => found.home)
+  for home in 0..survey.homes.size {
+    if pairing.is_close_namesake(survey, likely[0], home) { _ = homes.push_unique(home) }
+  }
+
+  homes
+}
+
+fn doubts_about(
+  survey: Survey,
+  box: Size,
+  home: Size?,
+  choices: [List<Size>],
+  has_box: [Bool],
+) -> List<Doubt> {
+  if survey.boxes[box].mailbox.written_home is not none { return [] }
+
+  var doubts = List<Doubt>()
+  if home is some(paired) { doubts.append(pairing_doubts(survey, box, paired, choices)) }
+  if family_elsewhere(survey, box, has_box) is some(doubt) { doubts.push(doubt) }
+  doubts + reading_doubts(survey, box)
+}
+
+fn pairing_doubts(survey: Survey, box: Size, home: Size, choices: [List<Size>]) -> List<Doubt> {
+  var doubts = List<Doubt>()
+  match survey.likeness(box, home) {
+    :same => {}
+    :alike => doubts.push(:alike_surname)
+    :unknown => doubts.push(:no_surname)
+    :different => doubts.push(:different_surname)
+  }
+
+  gap = survey.gap(box, home) else panic("a box is only paired with a home that's within reach")
+  if gap > survey.tolerance { doubts.push(:far(gap)) }
+
+  for other, homes in choices {
+    if homes.has(home) and survey.likeness(other, home).is_match { doubts.push(:contested(other)) }
+  }
+
+  doubts
+}
+
+// For a box whose surname is on no home nearby, finds the nearest home that has it and lacks a box.
+// That's the likely one if the reading is wrong, or the family lives past where the route turns.
+fn family_elsewhere(survey: Survey, box: Size, has_box: [Bool]) -> Doubt? {
+  if survey.candidates(box).any(found => found.likeness.is_match) { return none }
+
+  var found = List<(Miles, Size)>()
+  for home in 0..survey.homes.size {
+    gap = survey.gap(box, home) else continue
+    if not has_box[home] and survey.likeness(box, home) == :same { found.push((gap, home)) }
+  }
+
+  (gap, home) = try found.min()
+  :family_elsewhere(home, gap)
+}
+
+fn reading_doubts(survey: Survey, box: Size) -> List<Doubt> {
+  place = survey.boxes[box].place else return [:off_route]
+
+  // When two readings run backward there's no telling which is wrong, so both are marked.
+  var doubts = List<Doubt>()
+  if runs_backward(survey, box - 1) or runs_backward(survey, box) { doubts.push(:out_of_order) }
+  if not survey.route.legs[place.leg].is_plausible() { doubts.push(:implausible_leg) }
+  doubts
+}
+
+// Whether the odometer falls from this box to the next.
+fn runs_backward(survey: Survey, box: Int) -> Bool {
+  0 <= box < survey.boxes.size - 1
+    and survey.boxes[box + 1].mailbox.odometer < survey.boxes[box].mailbox.odometer
+}

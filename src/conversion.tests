@@ -1,0 +1,57 @@
+import ./samples { one_way, out_and_back, survey_of }
+
+fn stops(route: Str, boxes: [Str], homes: [Str]) -> List<Stop> {
+  convert(survey_of(route, boxes, homes))
+}
+
+fn doubts(box: Str, home: Str) -> List<Doubt> { stops(one_way, [box], [home])[0].doubts }
+
+test "a stop is unmarked only with the same surname, within the tolerance" {
+  expect stops(one_way, ["1,1,Miller"], ["1100,Mill Rd,Miller"])[0].status() == :matched
+  expect stops(one_way, ["1,1,Miller"], ["1102,Mill Rd,Miller"])[0].status() == :check
+  expect doubts("1,1,Miller", "1102,Mill Rd,Miller") == [:far(0.102)]
+  expect doubts("1,1,Miller", "1000,Mill Rd,Millar") == [:alike_surname]
+  expect doubts("1,1,Miller", "1000,Mill Rd,Ng") == [:different_surname]
+  expect doubts("1,1,Miller", "1000,Mill Rd,") == [:no_surname]
+}
+
+test "the carrier's word isn't doubted" {
+  found = stops(one_way, ["1,9,Miller,,5 Oak Rd"], ["5,Oak Rd,Ng"])
+  expect found[0].status() == :confirmed and found[0].home == 0 and found[0].doubts.is_empty()
+}
+
+test "when two boxes want one home, both are marked" {
+  homes = ["1000,Mill Rd,Lee", "1001,Mill Rd,Ng"]
+  found = stops(out_and_back, ["1,1,Lee", "2,3,Lee"], homes)
+  expect found[0].status() == :check and found[0].doubts == [:contested(1)]
+  expect found[1].status() == :settle and found[1].choices == [0, 1]
+}
+
+test "namesakes are offered as choices, without the strangers beside them" {
+  homes = ["1000,Mill Rd,Miller", "1020,Mill Rd,Ng", "1040,Mill Rd,Miller"]
+  expect stops(one_way, ["1,1,Miller", "2,1,Miller"], homes).map(stop => stop.choices)
+    == [[0, 2], [0, 2]]
+  expect stops(one_way, ["1,1,Lee"], ["710,Mill Rd,Lee", "1310,Mill Rd,Lee"])[0].choices == [0, 1]
+}
+
+test "a nameless box beside a home that's taken is offered it, and casts no doubt on it" {
+  found = stops(one_way, ["1,1,Lee", "2,1,"], ["1000,Mill Rd,Lee"])
+  expect found.map(stop => stop.status()) == [:matched, :settle] and found[1].choices == [0]
+}
+
+test "a family that lives past the turnaround is pointed out" {
+  found = stops(out_and_back, ["1,2,Lee"], ["2900,Mill Rd,Lee", "2600,Mill Rd,Lee"])
+  expect found[0].status() == :unmatched and found[0].doubts == [:family_elsewhere(1, 0.6)]
+}
+
+test "a box with a bad reading keeps its place, and is marked" {
+  homes = ["200,Mill Rd,Lee", "1000,Mill Rd,Ng", "600,Mill Rd,Ortiz"]
+  found = stops(one_way, ["1,0.2,Lee", "2,1,Ng", "3,0.6,Ortiz", "4,7,Roy"], homes)
+  expect found.map(stop => stop.mailbox.label) == ["1", "2", "3", "4"]
+  expect found.map(stop => stop.doubts) == [[], [:out_of_order], [:out_of_order], [:off_route]]
+}
+
+test "a leg whose length is more than drift can explain casts doubt on its boxes" {
+  expect stops("0,Mill Rd,0,2\n3", ["1,1.5,Lee"], ["1000,Mill Rd,Lee"])[0].doubts
+    == [:implausible_leg]
+}
