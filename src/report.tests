@@ -1,0 +1,34 @@
+import ./samples { one_way, out_and_back, survey_of }
+
+fn notes(route: Str, boxes: [Str], homes: [Str]) -> List<Text> {
+  sample = survey_of(route, boxes, homes)
+  lines(sample, conversion.convert(sample)).map(line => line.note)
+}
+
+test "each doubt is explained" {
+  expect notes(one_way, ["1,1,Lee", "2,1.5,Lee"], ["1000,Mill Rd,Ng", "1700,Mill Rd,Lee"])
+    == ["the county lists Ng here", "0.20 mi from the box"]
+  expect notes(out_and_back, ["1,2,Lee"], ["2600,Mill Rd,Lee"]) == [
+    "no home is listed near mile 2.00 of Mill Rd; 2600 Mill Rd (Lee) has no box, and is 0.60 mi away",
+  ]
+  expect notes(one_way, ["1,5,Lee", "2,1,Ng"], ["1000,Mill Rd,Ng"])
+    == ["the reading is outside the route's first and last", "the readings run backward here"]
+  expect notes("0,Mill Rd,0,2\n3", ["1,1.5,Lee"], ["1000,Mill Rd,Lee"])
+    == ["the odometer and the county's miles disagree on this leg"]
+}
+
+test "a home's two boxes name each other" {
+  boxes = ["1,1,Lee,,1000 Mill Rd", "2,3,Lee,,1000 Mill Rd"]
+  expect notes(out_and_back, boxes, ["1000,Mill Rd,Lee"])
+    == ["same home as box 2", "across the road; same home as box 1"]
+}
+
+test "only homes that the route drives by are left over" {
+  sample = survey_of(one_way, [], ["1000,Mill Rd,Lee", "2002,Mill Rd,Ng", "10,Oak Rd,Roy"])
+  expect leftover_homes(sample, []) == "\nHomes on the route with no box:\n  1000 Mill Rd  Lee\n"
+}
+
+test "a file can't send control characters to the terminal" {
+  sample = survey_of(one_way, ["\u{1b}1,1,\u{1b}Lee"], ["100,Mill Rd,\u{1b}Lee"])
+  expect not page(sample, conversion.convert(sample)).contains("\u{1b}")
+}
