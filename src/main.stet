@@ -1,9 +1,10 @@
-// readdress TURNS BOOK COUNTY
+// readdress [OPTIONS] TURNS BOOK COUNTY
 //
 // Reads the three files, and prints the conversion list.
 import cli
 import io
 import system
+import ./address
 import ./book
 import ./conversion
 import ./county
@@ -14,12 +15,21 @@ import ./turns
 
 // Pairs a rural route's old boxes with the county's new street addresses.
 data Options {
-  turns: cli.File,   // the route's turns: odometer,road,from,to
-  book: cli.File,    // the boxes in delivery order: box,odometer,surname[,side,address]
+  turns: cli.File,  // the route's turns: odometer,road,from,to
+  book: cli.File,  // the boxes in delivery order: box,odometer,surname[,side,address]
   county: cli.File,  // the county's addresses: number,road,surname[,lane_end]
+  numbers_per_mile: address.NumbersPerMile = 1000,  // how many house numbers make a mile
+  odd_side: address.Side = :left,  // the side with odd numbers, facing the higher ones
+  tolerance: survey.Tolerance = survey.default_tolerance,  // how far off a corrected reading may be
 }
 
-Options is cli.Cli { turns as "TURNS", book as "BOOK", county as "COUNTY" }
+Options is cli.Cli {
+  turns as "TURNS",
+  book as "BOOK",
+  county as "COUNTY",
+  odd_side as "--odd-side",
+  tolerance as "--tolerance MILES"
+}
 
 // The ways that a run can fail. Each one holds the message for the user.
 type Failure = mistake(Text) | read_failed(Text) | write_failed(Text)
@@ -36,7 +46,8 @@ fn run(options: Options) {
   listed = load(options.county, text => county.read(text))
   boxes = load(options.book, text => book.read(text, listed))
 
-  laid_out = Survey(route, boxes, listed.homes)
+  numbering = address.Numbering { per_mile: options.numbers_per_mile, odd_side: options.odd_side }
+  laid_out = Survey(route, boxes, listed.homes, numbering, options.tolerance)
   output = report.page(laid_out, conversion.convert(laid_out))
   io.with_stdout(printer => printer(output)) catch e {
     fail Failure.write_failed("the output is incomplete: {e.text()}")

@@ -21,6 +21,34 @@ test "the example's conversion list" with scenarios {
   })
 }
 
+test "another county's numbering" with scenarios {
+  with_example(() => {
+    write_file("book", "box,odometer,surname\n1,101.1,Lee\n")
+    write_file("county", "number,road,surname\n101,Mill Rd,Lee\n")
+    expect run_command("turns book county").stdout.contains("unmatched")
+    expect run_command("turns book county --numbers-per-mile 100").stdout
+      .contains("101 Mill Rd  matched  across the road\n")
+    expect run_command("turns book county --numbers-per-mile 100 --odd-side right").stdout
+      .contains("101 Mill Rd  matched\n")
+  })
+}
+
+test "finer readings can separate closer namesakes" with scenarios {
+  with_example(() => {
+    write_file("book", "box,odometer,surname\n6,103.18,Miller\n7,103.22,Miller\n")
+    expect run_command("turns book county").stdout.contains("2 boxes, with 2 marked")
+    expect run_command("turns book county --tolerance 0.02").stdout
+      .contains("Miller   900 Hollow Road  matched\n  7    Miller   940 Hollow Road  matched\n")
+  })
+}
+
+test "a setting that's out of range exits with 2" with scenarios {
+  option = each("--tolerance 0", "--tolerance -1", "--numbers-per-mile 0", "--odd-side north")
+  with_example(() => {
+    expect run_command("turns book county {option}").exit_code == 2
+  })
+}
+
 test "a mistake is reported with its file and line, and nothing is printed" with scenarios {
   with_example(() => {
     write_file("book", "box,odometer,surname\n1,100.3,Abbott\n2,,Lee\n")
