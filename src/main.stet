@@ -21,6 +21,7 @@ data Options {
   numbers_per_mile: address.NumbersPerMile = 1000,  // how many house numbers make a mile
   odd_side: address.Side = :left,  // the side with odd numbers, facing the higher ones
   tolerance: survey.Tolerance = survey.default_tolerance,  // how far off a corrected reading may be
+  csv: Bool,  // print the list as CSV, for a spreadsheet
 }
 
 Options is cli.Cli {
@@ -48,7 +49,13 @@ fn run(options: Options) {
 
   numbering = address.Numbering { per_mile: options.numbers_per_mile, odd_side: options.odd_side }
   laid_out = Survey(route, boxes, listed.homes, numbering, options.tolerance)
-  output = report.page(laid_out, conversion.convert(laid_out))
+  stops = conversion.convert(laid_out)
+  output = if options.csv {
+    report.spreadsheet(laid_out, stops)
+  } else {
+    report.page(laid_out, stops)
+  }
+
   io.with_stdout(printer => printer(output)) catch e {
     fail Failure.write_failed("the output is incomplete: {e.text()}")
   }

@@ -49,6 +49,17 @@ test "a setting that's out of range exits with 2" with scenarios {
   })
 }
 
+test "the list as CSV" with scenarios {
+  with_example(() => {
+    write_file("book", "box,odometer,surname\n1,100.3,Abbott\n3-4,105.7,\"=Tran, Jr\"\n")
+    expect run_command("turns book county --csv").stdout.lines() == [
+      "box,surname,new_address,status,note",
+      "1,Abbott,280 Mill Road,matched,",
+      `"'3-4","'=Tran, Jr","","unmatched","no home is listed near mile 2.82 of Mill Rd"`,
+    ]
+  })
+}
+
 test "a mistake is reported with its file and line, and nothing is printed" with scenarios {
   with_example(() => {
     write_file("book", "box,odometer,surname\n1,100.3,Abbott\n2,,Lee\n")

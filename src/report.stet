@@ -1,4 +1,5 @@
 // Puts the conversion list into words.
+import csv
 import unicode
 import ./conversion { Doubt, Status, Stop }
 import ./miles
@@ -81,6 +82,17 @@ fn explanation(survey: Survey, stop: Stop, doubt: Doubt) -> Text {
 fn listed_surname(survey: Survey, stop: Stop) -> Str {
   home = stop.home else panic("only a stop with a home has a doubt about its surname")
   survey.homes[home].home.surnames.text
+}
+
+// The list alone, as CSV. A cell that a spreadsheet would run or convert gets a ' before it.
+pub fn spreadsheet(survey: Survey, stops: [Stop]) -> Text {
+  var writer = csv.Writer.for_people(',', [:words], line_ending: :lf)
+  writer.write_row(["box", "surname", "new_address", "status", "note"])
+  for line in lines(survey, stops) {
+    writer.write_row([line.box, line.surname, line.address, line.status.name, line.note])
+  }
+
+  writer.take_text()
 }
 
 table mark(status: Status) -> Str {
