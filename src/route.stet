@@ -32,6 +32,19 @@ pub fn Leg.is_plausible(self) -> Bool {
 pub fn Leg.corrected(self, odometer: Reading) -> Miles {
   require @odometer_start <= odometer <= @odometer_end
 
+  // However wrong the odometer is, a box stays between the turns that it was read between.
+  claim 0 <= result <= @length()
+
+  // An odometer that's off at a steady rate has gone the same share of the leg as the carrier has,
+  // and then the true distance comes back exactly.
+  claim every truth: Int {
+    if @odometer_start < @odometer_end
+        and (odometer - @odometer_start).units * @length().units
+          == truth * @odometer_length().units {
+      result.units == truth
+    }
+  }
+
   driven = @odometer_length().units
   if driven == 0 { return 0 }
   Miles.units((odometer - @odometer_start).units * @length().units / driven)
@@ -45,6 +58,13 @@ pub data Route { legs: List<Leg> }
 // Returns none if the reading is before the route's start or after its end. A reading at a turn
 // belongs to the leg that ends there.
 pub fn Route.locate(self, odometer: Reading) -> Place? {
+  claim (result is not none) == @legs.any(leg => leg.odometer_start <= odometer <= leg.odometer_end)
+
+  // The mile depends on that one leg, so no error is carried past a turn.
+  claim if result is some(place) {
+    place.leg < @legs.size and is_on_leg(place.mile, @legs[place.leg], odometer)
+  }
+
   var leg_start: Miles = 0
   for index, leg in @legs {
     if leg.odometer_start <= odometer <= leg.odometer_end {
@@ -57,6 +77,12 @@ pub fn Route.locate(self, odometer: Reading) -> Place? {
   }
 
   none
+}
+
+spec fn is_on_leg(mile: Miles, leg: Leg, odometer: Reading) -> Bool {
+  leg.odometer_start <= odometer <= leg.odometer_end
+    and min(leg.from_mile, leg.to_mile) <= mile <= max(leg.from_mile, leg.to_mile)
+    and (mile - leg.from_mile).abs() == leg.corrected(odometer)
 }
 
 // The closest that one leg comes to a spot on its road.
