@@ -7,6 +7,11 @@ import ./survey { Candidate, Survey }
 
 // Returns the home of each box, or none for a box that's left to the carrier.
 pub fn pair(survey: Survey) -> List<Size?> {
+  claim result.size == survey.boxes.size
+  claim keeps_written_addresses(survey, result)
+  claim shares_only_on_evidence(survey, result)
+  claim leaves_namesakes_open(survey, result)
+
   var home_of = survey.boxes.map(box => box.mailbox.written_home)
   var is_decided = home_of.map(home => home is not none)
   is_written = written_homes(survey)
@@ -14,6 +19,18 @@ pub fn pair(survey: Survey) -> List<Size?> {
   // A home is spoken for once it has a box, or is one of the choices that are left to the carrier.
   var is_spoken_for = copy is_written
   for candidate in strongest_first(survey) {
+    invariant home_of.size == survey.boxes.size and is_decided.size == home_of.size
+    invariant is_spoken_for.size == survey.homes.size
+    invariant every box in 0..home_of.size {
+      if home_of[box] is some(home) {
+        is_decided[box] and (home >= is_spoken_for.size or is_spoken_for[home])
+      }
+    }
+
+    invariant keeps_written_addresses(survey, home_of)
+    invariant shares_only_on_evidence(survey, home_of)
+    invariant leaves_namesakes_open(survey, home_of)
+
     if is_decided[candidate.box] or is_spoken_for[candidate.home] { continue }
 
     others = rivals(survey, candidate, is_written, is_spoken_for)
@@ -26,8 +43,58 @@ pub fn pair(survey: Survey) -> List<Size?> {
   home_of
 }
 
+// An address that the carrier wrote beside a box is the one that it gets.
+pub spec fn keeps_written_addresses(survey: Survey, home_of: [Size?]) -> Bool {
+  home_of.size == survey.boxes.size and every box in 0..home_of.size {
+    written = survey.boxes[box].mailbox.written_home
+    written is none or home_of[box] == written
+  }
+}
+
+// Two boxes have one home only if she wrote its address beside both.
+pub spec fn shares_only_on_evidence(survey: Survey, home_of: [Size?]) -> Bool {
+  home_of.size == survey.boxes.size and every box in 0..home_of.size {
+    every other in 0..home_of.size {
+      if box != other and home_of[box] is not none and home_of[box] == home_of[other] {
+        survey.boxes[box].mailbox.written_home == home_of[box]
+      }
+    }
+  }
+}
+
+// Where the program chose the home, distance separates it from all of its namesakes.
+pub spec fn leaves_namesakes_open(survey: Survey, home_of: [Size?]) -> Bool {
+  home_of.size == survey.boxes.size and every box in 0..home_of.size {
+    if survey.boxes[box].mailbox.written_home is none and home_of[box] is some(home) {
+      stands_apart(survey, box, home)
+    }
+  }
+}
+
+// Every other home with this one's surname is farther from the box by more than the tolerance,
+// unless it's off the route or the carrier has already given it a box.
+spec fn stands_apart(survey: Survey, box: Size, home: Size) -> Bool {
+  box < survey.boxes.size
+    and home < survey.homes.size
+    and survey.gap(box, home) is some(gap)
+    and every other in 0..survey.homes.size {
+      if other != home
+          and survey.homes[other].home.surnames.shares_one_with(survey.homes[home].home.surnames)
+          and survey.gap(box, other) is some(other_gap) {
+        other_gap > gap + survey.tolerance or is_written_in_book(survey, other)
+      }
+    }
+}
+
+spec fn is_written_in_book(survey: Survey, home: Size) -> Bool {
+  any box in survey.boxes { box.mailbox.written_home == home }
+}
+
 // Says of each home whether the carrier wrote its address beside a box.
 fn written_homes(survey: Survey) -> List<Bool> {
+  claim result.size == survey.homes.size
+  claim every home in 0..result.size { result[home] == is_written_in_book(survey, home) }
+
   List.filled_by(survey.homes.size, home => {
     survey.boxes.any(box => box.mailbox.written_home == home)
   })
@@ -36,6 +103,8 @@ fn written_homes(survey: Survey) -> List<Bool> {
 // A box with a surname that matches a home nearby is never offered a stranger's. If it loses that
 // home, it's more likely to be the family's second box.
 fn strongest_first(survey: Survey) -> List<Candidate> {
+  claim every candidate in result { survey.is_measured(candidate) }
+
   var offered = List<Candidate>()
   for box in 0..survey.boxes.size {
     found = survey.candidates(box)
@@ -53,6 +122,13 @@ fn rivals(
   is_written: [Bool],
   is_spoken_for: [Bool],
 ) -> List<Size> {
+  proved require survey.is_measured(best) and is_written.size == survey.homes.size
+  proved require every home in 0..is_written.size {
+    is_written[home] == is_written_in_book(survey, home)
+  }
+
+  claim if result.is_empty() { stands_apart(survey, best.box, best.home) }
+
   var found = List<Size>()
   for home in 0..survey.homes.size {
     // Only the carrier's word rules out a namesake. One of our own pairings might be wrong.

@@ -43,6 +43,12 @@ pub fn Survey.new(
 // The distance by road from a box to the nearest pass of a home. It's none if either is off the
 // route.
 pub fn Survey.gap(self, box: Size, home: Size) -> Miles? {
+  claim (result is none) == (@boxes[box].place is none or @homes[home].passes.is_empty())
+  claim if result is some(gap) and @boxes[box].place is some(place) {
+    @homes[home].passes.any(pass => pass.gap(place.position) == gap)
+      and @homes[home].passes.all(pass => pass.gap(place.position) >= gap)
+  }
+
   place = try @boxes[box].place
   nearest = try @homes[home].passes.min_by(pass => pass.gap(place.position))
   nearest.gap(place.position)
@@ -79,8 +85,16 @@ pub fn Survey.reach(self, likeness: Likeness) -> Miles {
 
 pub fn Survey.roadside_penalty(self) -> Miles { @tolerance.div(2, :up) }
 
+pub spec fn Survey.is_measured(self, candidate: Candidate) -> Bool {
+  candidate.box < @boxes.size
+    and candidate.home < @homes.size
+    and @gap(candidate.box, candidate.home) == candidate.gap
+}
+
 // Returns the best first.
 pub fn Survey.candidates(self, box: Size) -> List<Candidate> {
+  claim every candidate in result { @is_measured(candidate) }
+
   var found = List<Candidate>()
   for home, placed in @homes {
     gap = @gap(box, home) else continue
