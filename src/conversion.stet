@@ -34,6 +34,20 @@ pub fn Stop.status(self) -> Status {
 }
 
 pub fn convert(survey: Survey) -> List<Stop> {
+  // Every box is listed once, in the book's order, with the home that it was paired with.
+  claim result.size == survey.boxes.size
+  claim every box in 0..result.size {
+    result[box].mailbox == survey.boxes[box].mailbox
+      and result[box].home == pairing.pair(survey)[box]
+  }
+
+  // No guess goes unmarked.
+  claim every box in 0..result.size {
+    if result[box].status() == :matched {
+      result[box].home is some(home) and is_beyond_doubt(survey, box, home)
+    }
+  }
+
   home_of = pairing.pair(survey)
   has_box = List.filled_by(survey.homes.size, home => home_of.has(home))
   choices = List.filled_by(home_of.size, box => {
@@ -46,6 +60,14 @@ pub fn convert(survey: Survey) -> List<Stop> {
     choices: choices[box],
     doubts: doubts_about(survey, box, home_of[box], choices, has_box),
   })
+}
+
+spec fn is_beyond_doubt(survey: Survey, box: Size, home: Size) -> Bool {
+  box < survey.boxes.size
+    and home < survey.homes.size
+    and survey.boxes[box].mailbox.surnames.shares_one_with(survey.homes[home].home.surnames)
+    and survey.gap(box, home) is some(gap)
+    and gap <= survey.tolerance
 }
 
 // Lists the homes that have the box's surname. If they all have boxes, it adds the others nearby

@@ -9,6 +9,19 @@ import ./survey { Survey }
 data Line { box: Text, surname: Text, address: Text, status: Status, note: Text }
 
 fn lines(survey: Survey, stops: [Stop]) -> List<Line> {
+  // Each stop has one line, in order, which shows an address only if the stop has that home.
+  claim result.size == stops.size
+  claim every box, stop in stops {
+    line = result[box]
+    line.box == stop.mailbox.label
+      and line.status == stop.status()
+      and if stop.home is some(home) {
+        line.address == survey.homes[home].home.address.text
+      } else {
+        line.address == ""
+      }
+  }
+
   List.filled_by(stops.size, box => {
     stop = stops[box]
     Line {
