@@ -74,6 +74,11 @@ test "a namesake counts even if it's misspelled, or just out of reach" {
   expect numbers(one_way, ["1,1,Miller"], ["710,Mill Rd,Miller", "1310,Mill Rd,Miller"]) == "-"
 }
 
+test "namesakes around a corner are neighbors too" {
+  homes = ["960,Mill Rd,Miller", "40,Oak Rd,Miller"]
+  expect numbers("0,Mill Rd,0,1\n1,Oak Rd,0,1\n2", ["1,1,Miller"], homes) == "-"
+}
+
 test "settling one of two namesakes settles the other" {
   expect numbers(one_way, ["1,1,Miller", "2,1,Miller,,1000 Mill Rd"], two_millers) == "1040 1000"
 }

@@ -1,0 +1,38 @@
+#!/bin/sh
+# Converts a route far longer than any carrier's: 5,000 boxes on 250 roads that are each driven out
+# and back, against a county of 100,000 homes. The odometer runs 5% fast.
+set -eu
+
+awk 'BEGIN {
+  print "odometer,road,from,to" > "turns.csv"
+  print "box,odometer,surname" > "book.csv"
+  print "number,road,surname" > "county.csv"
+  print "box,new_address,status" > "expected"
+
+  for (road = 0; road < 5000; road++) {
+    for (home = 0; home < 20; home++) {
+      printf "%d,Road %d,Family%d\n", number(home), road, family(road, home) > "county.csv"
+    }
+  }
+
+  for (road = 0; road < 250; road++) {
+    printf "%.1f,Road %d,0,2\n", 1.05 * 4 * road, road > "turns.csv"
+    printf "%.1f,Road %d,2,0\n", 1.05 * (4 * road + 2), road > "turns.csv"
+    for (home = 0; home < 20; home += 2) add_box(road, home, number(home) / 1000)
+    for (home = 19; home > 0; home -= 2) add_box(road, home, 4 - number(home) / 1000)
+  }
+  printf "%.1f\n", 1.05 * 4 * 250 > "turns.csv"
+}
+
+function number(home) { return 40 + 99 * home }
+
+# No two neighbors have surnames that are the same or alike, even around a corner.
+function family(road, home) { return 1111 * (home + 20 * (road % 2)) }
+
+function add_box(road, home, miles) {
+  printf "%d,%.1f,Family%d\n", ++box, 1.05 * (4 * road + miles), family(road, home) > "book.csv"
+  printf "%d,%d Road %d,matched\n", box, number(home), road > "expected"
+}'
+
+"$PROGRAM" turns.csv book.csv county.csv --csv > out
+cut -d, -f1,3,4 out | diff expected -
