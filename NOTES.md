@@ -22,3 +22,26 @@ SPEC.md is a short brief. These are the readings that the program takes, for the
 5. A stop without a mark has the right surname at the right distance. Any guess is marked.
 6. An odometer that runs steadily fast or slow doesn't move a box, and its error isn't carried past
    the next turn.
+
+## Other rules
+- A home is considered for a box within the tolerance, or three times that if their surnames are the
+  same or alike. Distance is along the route, so it goes around corners.
+- Surnames ignore case, accents, spaces and punctuation. They're alike if one is a word of the other,
+  or if they're one slip apart and the longer has five letters or more.
+- Neighbors whose surnames are both the same as or like a box's, such as Olsen and Olson, count as
+  sharing one.
+- Road names ignore case, accents and periods, and the common abbreviations such as Rd, Ln and N.
+- The better surname wins, then the shorter distance. A box across the road counts as half the
+  tolerance farther, but only if the carrier also passes that home on her right.
+- A box with no matching surname nearby gets the nearest free home as a guess, unless another is
+  within half the tolerance of being as good. A box with a matching surname nearby never does.
+- When two boxes with a home's surname want it, the better one gets it, or the earlier in a tie, and
+  both are marked.
+- A box is marked, and never dropped, if its reading is outside the route, runs backward from a
+  neighbor's, or is on a leg whose two lengths differ by more than a tenth plus 0.2 mile.
+- A written address is never marked, however far it is from the box. One that the county doesn't
+  list is refused, and so is a county list that has an address twice.
+- A home with a `lane_end` is looked for only there, even if the route drives its lane.
+- The same box number may appear twice in the book, and counts as two boxes.
+- Miles have at most three decimal places and six whole digits, and house numbers have at most six
+  digits. An odometer that rolls over has to be written as if it hadn't.
