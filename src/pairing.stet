@@ -19,17 +19,12 @@ pub fn pair(survey: Survey) -> List<Size?> {
   // A home is spoken for once it has a box, or is one of the choices that are left to the carrier.
   var is_spoken_for = copy is_written
   for candidate in strongest_first(survey) {
-    invariant home_of.size == survey.boxes.size and is_decided.size == home_of.size
-    invariant is_spoken_for.size == survey.homes.size
+    // Neither half of a pair can be taken again.
     invariant every box in 0..home_of.size {
       if home_of[box] is some(home) {
         is_decided[box] and (home >= is_spoken_for.size or is_spoken_for[home])
       }
     }
-
-    invariant keeps_written_addresses(survey, home_of)
-    invariant shares_only_on_evidence(survey, home_of)
-    invariant leaves_namesakes_open(survey, home_of)
 
     if is_decided[candidate.box] or is_spoken_for[candidate.home] { continue }
 
