@@ -1,5 +1,5 @@
 // Street addresses, and what a house number says about where a home is.
-import ./miles { Miles }
+import ./miles { Miles, Reading }
 import ./spelling
 
 pub type HouseNumber = Int where 0 <= it <= 999_999
@@ -41,9 +41,15 @@ pub type NumbersPerMile = Int where 1 <= it <= 999_999
 pub data Numbering { per_mile: NumbersPerMile = 1000, odd_side: Side = :left }
 
 // A point on one side of a road.
-pub data Spot { road_key: Text, mile: Miles, side: Side }
+pub data Spot { road_key: Text, mile: Reading, side: Side }
 
 pub fn Numbering.spot(self, address: Address) -> Spot {
+  claim result.road_key == address.road_key
+
+  // The mile is the number's, to within a thousandth.
+  claim result.mile.units * @per_mile <= address.number * 1000 < (result.mile.units + 1) * @per_mile
+  claim (result.side == @odd_side) == (address.number % 2 != 0)
+
   Spot {
     road_key: address.road_key,
     mile: Miles.units(address.number * 1000 / @per_mile),

@@ -7,6 +7,8 @@ pub type Reading = Miles where 0 <= it < 1_000_000
 
 pub fn parse_reading(text: Str) -> Reading? { Reading.of(try Miles.read(text)) }
 
+pub spec fn between(first: Miles, second: Miles) -> Miles { max(first - second, second - first) }
+
 // Rounds to hundredths, since no reading is better than that.
 pub fn rounded(distance: Miles) -> Text {
   hundredths = Hundredths.from_decimal(distance, :half_up) else panic("fewer places always fit")

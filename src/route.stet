@@ -45,6 +45,13 @@ pub fn Leg.corrected(self, odometer: Reading) -> Miles {
     }
   }
 
+  // Any other reading is at that same share of the leg, to within a thousandth of a mile.
+  claim if @odometer_start < @odometer_end {
+    share = (odometer - @odometer_start).units * @length().units
+    span = (@odometer_end - @odometer_start).units
+    result.units * span <= share < (result.units + 1) * span
+  }
+
   driven = @odometer_length().units
   if driven == 0 { return 0 }
   Miles.units((odometer - @odometer_start).units * @length().units / driven)
@@ -54,6 +61,23 @@ pub fn Leg.corrected(self, odometer: Reading) -> Miles {
 pub data Place { leg: Size, mile: Miles, position: Miles }
 
 pub data Route { legs: List<Leg> }
+
+// The position of a mile that's on one of the legs: the county's miles for the legs before it, and
+// then those from its own start. No odometer has a part in it.
+pub spec fn Route.position_of(self, leg: Size, mile: Miles) -> Miles {
+  require leg < @legs.size
+
+  @start_of(leg) + miles.between(@legs[leg].from_mile, mile)
+}
+
+spec fn Route.start_of(self, leg: Size) -> Miles {
+  @legs.first_items(leg).sum(earlier => miles.between(earlier.from_mile, earlier.to_mile))
+}
+
+// The mile that's nearest to this one, of those that the leg drives.
+spec fn Leg.nearest_mile(self, mile: Miles) -> Miles {
+  max(min(@from_mile, @to_mile), min(mile, max(@from_mile, @to_mile)))
+}
 
 // Returns none if the reading is before the route's start or after its end. A reading at a turn
 // belongs to the leg that ends there.
@@ -65,8 +89,18 @@ pub fn Route.locate(self, odometer: Reading) -> Place? {
     place.leg < @legs.size and is_on_leg(place.mile, @legs[place.leg], odometer)
   }
 
+  // Pairing measures from the position, which is that same mile.
+  claim if result is some(place) { place.position == @position_of(place.leg, place.mile) }
+
+  // No earlier leg has the reading.
+  claim if result is some(place) {
+    every leg in @legs[..place.leg] { not (leg.odometer_start <= odometer <= leg.odometer_end) }
+  }
+
   var leg_start: Miles = 0
   for index, leg in @legs {
+    invariant leg_start == @start_of(index)
+
     if leg.odometer_start <= odometer <= leg.odometer_end {
       along = leg.corrected(odometer)
       mile = if leg.is_rising() { leg.from_mile + along } else { leg.from_mile - along }
@@ -94,6 +128,17 @@ pub data Pass {
 
 // Returns a pass for each leg on the spot's road.
 pub fn Route.passes(self, spot: Spot) -> List<Pass> {
+  // Each leg on the road has its pass, and there are no others.
+  claim every leg in 0..@legs.size {
+    if @legs[leg].road_key == spot.road_key {
+      any pass in result { @is_pass(pass, leg, spot) }
+    }
+  }
+
+  claim every pass in result {
+    any leg in 0..@legs.size { @is_pass(pass, leg, spot) }
+  }
+
   var passes = List<Pass>(), leg_start: Miles = 0
   for leg in @legs {
     if leg.road_key == spot.road_key {
@@ -112,5 +157,32 @@ pub fn Route.passes(self, spot: Spot) -> List<Pass> {
   passes
 }
 
+// A pass is on the same scale as a box's place. The county's sides are the carrier's only while the
+// numbers rise.
+pub spec fn Route.is_pass(self, pass: Pass, leg: Size, spot: Spot) -> Bool {
+  if leg >= @legs.size or @legs[leg].road_key != spot.road_key { return false }
+
+  mile = @legs[leg].nearest_mile(spot.mile)
+  pass.position == @position_of(leg, mile)
+    and pass.shortfall == miles.between(mile, spot.mile)
+    and (pass.side == spot.side) == (@legs[leg].from_mile < @legs[leg].to_mile)
+}
+
 // The distance by road from a position to the spot that's being passed.
-pub fn Pass.gap(self, position: Miles) -> Miles { (position - @position).abs() + @shortfall }
+pub fn Pass.gap(self, position: Miles) -> Miles {
+  claim result == miles.between(position, @position) + @shortfall
+
+  (position - @position).abs() + @shortfall
+}
+
+// On the road that a reading was taken on, the gap to a spot is the difference between their miles,
+// whichever way she's driving and whatever the odometer did on the legs before.
+pub proof fn gap_is_in_county_miles(route: Route, odometer: Reading, spot: Spot) {
+  claim if route.locate(odometer) is some(place)
+      and route.legs[place.leg].road_key == spot.road_key {
+    any pass in route.passes(spot) {
+      miles.between(place.position, pass.position) + pass.shortfall
+        == miles.between(place.mile, spot.mile)
+    }
+  }
+}

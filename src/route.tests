@@ -53,3 +53,14 @@ test "the gap to a spot beyond the turnaround includes the road that isn't drive
 }
 
 expect out_and_back().passes(Spot { road_key: "oak rd", mile: 2, side: :left }).is_empty()
+
+test "boxes and homes are on one scale, on legs that fall and don't start at mile 0" {
+  route = Route { legs: [leg(7, 5.5, 10, 11.2), leg(5.5, 6, 11.2, 11.8), leg(4, 3, 11.8, 12.8)] }
+  expect route.locate(10.4) == Place { leg: 0, mile: 6.5, position: 0.5 }
+  expect route.locate(12.55) == Place { leg: 2, mile: 3.25, position: 2.75 }
+  expect route.passes(Spot { road_key: "mill rd", mile: 3.25, side: :left }) == [
+    Pass { position: 1.5, shortfall: 2.25, side: :right },
+    Pass { position: 1.5, shortfall: 2.25, side: :left },
+    Pass { position: 2.75, shortfall: 0, side: :right },
+  ]
+}
