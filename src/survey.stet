@@ -1,5 +1,5 @@
 // The boxes and the homes laid out along the route, and which homes each box could belong to.
-import ./address { Numbering }
+import ./address { Numbering, Spot }
 import ./book { Mailbox }
 import ./county { Home }
 import ./miles { Miles, Reading }
@@ -32,6 +32,21 @@ pub fn Survey.new(
   numbering: Numbering = Numbering {},
   tolerance: Tolerance = default_tolerance,
 ) -> Survey {
+  claim result.route == driven and result.tolerance == tolerance
+
+  // Every box and home keeps its index, which is how a written address refers to its home.
+  claim result.boxes.size == boxes.size and result.homes.size == homes.size
+  claim every index, box in result.boxes {
+    box.mailbox == boxes[index] and box.place == driven.locate(boxes[index].odometer)
+  }
+
+  claim every index, placed in result.homes { placed.home == homes[index] }
+
+  // A home up a lane is looked for at the lane's end, and any other at its own address.
+  claim every placed in result.homes {
+    placed.passes == driven.passes(numbering.spot(placed.home.lane_end else placed.home.address))
+  }
+
   placed_boxes = boxes.map(mailbox => PlacedBox { mailbox, place: driven.locate(mailbox.odometer) })
   placed_homes = homes.map(home => {
     PlacedHome { home, passes: driven.passes(numbering.spot(home.entrance())) }
@@ -52,6 +67,24 @@ pub fn Survey.gap(self, box: Size, home: Size) -> Miles? {
   place = try @boxes[box].place
   nearest = try @homes[home].passes.min_by(pass => pass.gap(place.position))
   nearest.gap(place.position)
+}
+
+// A box is never taken to be farther from a home on its road than the county's miles put it. With
+// `Leg.corrected`, a box that stands at its home is no distance from it, whatever the steady drift.
+pub proof fn gap_is_at_most_the_miles_between(survey: Survey, box: Size, home: Size, spot: Spot) {
+  require box < survey.boxes.size and home < survey.homes.size
+
+  // This is how `Survey.new` lays them out.
+  require survey.boxes[box].place == survey.route.locate(survey.boxes[box].mailbox.odometer)
+  require survey.homes[home].passes == survey.route.passes(spot)
+
+  claim if survey.gap(box, home) returns found
+      and survey.boxes[box].place is some(place)
+      and survey.route.legs[place.leg].road_key == spot.road_key {
+    found is some(gap) and 0 <= gap <= miles.between(place.mile, spot.mile)
+  }
+
+  route.gap_is_in_county_miles(survey.route, survey.boxes[box].mailbox.odometer, spot)
 }
 
 pub fn Survey.likeness(self, box: Size, home: Size) -> Likeness {
