@@ -13,15 +13,41 @@ pub data Mailbox {
   written_home: Size?,  // the county's index of the address that she wrote beside it
 }
 
+const required_columns: [Str] = ["box", "odometer", "surname"]
+
 // Returns the boxes in the book's order, which is the order of delivery.
 pub fn read(text: Str, listed: County) -> List<Mailbox> {
-  sheet.rows(text, ["box", "odometer", "surname"]).map(row => Mailbox {
+  // No row is dropped, repeated or moved.
+  claim if succeeds and sheet.rows(text, required_columns) returns rows {
+    result.size == rows.size
+      and every index, row in rows { is_read_from(result[index], row, listed) }
+  }
+
+  sheet.rows(text, required_columns).map(row => read_box(row, listed))
+}
+
+// The box has its row's number. It has a written home just when the row has an address, and that's
+// the county's home with the address.
+spec fn is_read_from(box: Mailbox, row: Row, listed: County) -> Bool {
+  if row.get("box") != box.label { return false }
+
+  written = row.get("address") else return box.written_home is none
+  box.written_home is some(index)
+    and index < listed.homes.size
+    and address.parse(written) is some(parsed)
+    and listed.homes[index].address.key() == parsed.key()
+}
+
+fn read_box(row: Row, listed: County) -> Mailbox {
+  claim if succeeds { is_read_from(result, row, listed) }
+
+  Mailbox {
     label: row.text("box"),
     odometer: row.reading("odometer"),
     surnames: Surnames(row.get("surname") else ""),
     side: read_side(row),
     written_home: read_written_home(row, listed),
-  })
+  }
 }
 
 fn read_side(row: Row) -> Side {

@@ -13,9 +13,19 @@ pub data Home {
 pub fn Home.entrance(self) -> read Address { @lane_end else @address }
 
 pub type County { pub readonly homes: List<Home>, index_by_key: Map<Text, Size> }
+  // Each address leads to its own home, so no two homes have one address.
+  claim every index, home in @homes { @index_by_key.get(home.address.key()) == index }
+  claim every key, index in @index_by_key {
+    index < @homes.size and @homes[index].address.key() == key
+  }
 
 // Returns the index of the home with this address.
-pub fn County.find(self, wanted: Address) -> Size? { @index_by_key.get(wanted.key()) }
+pub fn County.find(self, wanted: Address) -> Size? {
+  claim if result is some(index) { index < @homes.size }
+  claim every index, home in @homes { (result == index) == (home.address.key() == wanted.key()) }
+
+  @index_by_key.get(wanted.key())
+}
 
 pub fn read(text: Str) -> County {
   var homes = List<Home>(), index_by_key = Map<Text, Size>()

@@ -43,6 +43,18 @@ fn load<T: Owned>(file: cli.File, parse: fn(Str) -> T fails sheet.Mistake) -> T 
 }
 
 fn run(options: Options) {
+  // What's converted is the book as it was read, with the county's list that it was read against.
+  claim before conversion.convert(converted) {
+    any book.read(_, county_list) returned mailboxes {
+      converted.boxes.map(box => box.mailbox) == mailboxes
+        and converted.homes.map(placed => placed.home) == county_list.homes
+    }
+  }
+
+  // What's laid out is that conversion, whole.
+  claim before report.page(shown, list) { conversion.convert(shown) returned list }
+  claim before report.spreadsheet(shown, list) { conversion.convert(shown) returned list }
+
   route = load(options.turns, text => turns.read(text))
   listed = load(options.county, text => county.read(text))
   boxes = load(options.book, text => book.read(text, listed))
