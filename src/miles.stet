@@ -2,6 +2,8 @@
 
 pub type Miles = Decimal(3)
 
+pub type Distance = Miles where it >= 0
+
 // What an odometer or a milepost shows. Six whole digits are all that an odometer has.
 pub type Reading = Miles where 0 <= it < 1_000_000
 

@@ -11,6 +11,7 @@ pub fn pair(survey: Survey) -> List<Size?> {
   claim keeps_written_addresses(survey, result)
   claim shares_only_on_evidence(survey, result)
   claim leaves_namesakes_open(survey, result)
+  claim passes_over_no_likely_home(survey, result)
 
   var home_of = survey.boxes.map(box => box.mailbox.written_home)
   var is_decided = home_of.map(home => home is not none)
@@ -66,23 +67,47 @@ pub spec fn leaves_namesakes_open(survey: Survey, home_of: [Size?]) -> Bool {
   }
 }
 
-// Every other home with this one's surname is farther from the box by more than the tolerance,
-// unless it's off the route or the carrier has already given it a box.
+// Every other home with this one's surname, or with one that's the same as or like the box's, is
+// farther from the box by more than the tolerance, unless it's off the route or the carrier has
+// already given it a box.
 spec fn stands_apart(survey: Survey, box: Size, home: Size) -> Bool {
   box < survey.boxes.size
     and home < survey.homes.size
     and survey.gap(box, home) is some(gap)
     and every other in 0..survey.homes.size {
       if other != home
-          and survey.homes[other].home.surnames.shares_one_with(survey.homes[home].home.surnames)
+          and is_namesake(survey, box, home, other)
           and survey.gap(box, other) is some(other_gap) {
         other_gap > gap + survey.tolerance or is_written_in_book(survey, other)
       }
     }
 }
 
-spec fn is_written_in_book(survey: Survey, home: Size) -> Bool {
+pub spec fn is_namesake(survey: Survey, box: Size, home: Size, other: Size) -> Bool {
+  survey.homes[other].home.surnames.shares_one_with(survey.homes[home].home.surnames)
+    or survey.likeness(box, other) is :same | :alike
+}
+
+pub spec fn is_written_in_book(survey: Survey, home: Size) -> Bool {
   any box in survey.boxes { box.mailbox.written_home == home }
+}
+
+// The harm that the rule is there to prevent. If a box stands within the tolerance of its true
+// home, and the two surnames are at least alike, its mail never goes to a neighbor on the program's
+// say.
+pub spec fn passes_over_no_likely_home(survey: Survey, home_of: [Size?]) -> Bool {
+  home_of.size == survey.boxes.size and every box in 0..home_of.size {
+    every true_home in 0..survey.homes.size {
+      if survey.boxes[box].mailbox.written_home is none
+          and home_of[box] is some(home)
+          and not is_written_in_book(survey, true_home)
+          and survey.likeness(box, true_home) is :same | :alike
+          and survey.gap(box, true_home) is some(gap)
+          and gap <= survey.tolerance {
+        home == true_home
+      }
+    }
+  }
 }
 
 // Says of each home whether the carrier wrote its address beside a box.

@@ -74,6 +74,16 @@ test "a namesake counts even if it's misspelled, or just out of reach" {
   expect numbers(one_way, ["1,1,Miller"], ["710,Mill Rd,Miller", "1310,Mill Rd,Miller"]) == "-"
 }
 
+test "Olsen and Olson are namesakes to a box whose surname is like both" {
+  box = each("1,1,Olsen", "1,1,Olsan")
+  expect numbers(one_way, [box], ["1000,Mill Rd,Olsen", "1100,Mill Rd,Olson"]) == "-"
+  expect numbers(one_way, [box], ["1000,Mill Rd,Olsen", "1102,Mill Rd,Olson"]) == "1000"
+}
+
+test "the right spelling doesn't take a box past a misspelled home that's nearer" {
+  expect numbers(one_way, ["1,1,Olsen"], ["1000,Mill Rd,Olson", "1250,Mill Rd,Olsen"]) == "-"
+}
+
 test "namesakes around a corner are neighbors too" {
   homes = ["960,Mill Rd,Miller", "40,Oak Rd,Miller"]
   expect numbers("0,Mill Rd,0,1\n1,Oak Rd,0,1\n2", ["1,1,Miller"], homes) == "-"

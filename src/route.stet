@@ -3,7 +3,7 @@
 // A position is a distance from the start of the route, by the county's miles. So a road that's
 // driven twice has two positions for each spot, and a position carries on around a corner.
 import ./address { Side, Spot }
-import ./miles { Miles, Reading }
+import ./miles { Distance, Miles, Reading }
 
 // The drive from one turn to the next.
 pub data Leg {
@@ -122,8 +122,8 @@ spec fn is_on_leg(mile: Miles, leg: Leg, odometer: Reading) -> Bool {
 // The closest that one leg comes to a spot on its road.
 pub data Pass {
   position: Miles,
-  shortfall: Miles,  // how far the spot is beyond the leg's end, or 0 if the leg drives by it
-  side: Side,        // as the carrier sees it
+  shortfall: Distance,  // how far the spot is beyond the leg's end, or 0 if the leg drives by it
+  side: Side,           // as the carrier sees it
 }
 
 // Returns a pass for each leg on the spot's road.

@@ -43,6 +43,8 @@ pub table Likeness | is_match: Bool {
 }
 
 pub fn Surnames.likeness(self, other: Surnames) -> Likeness {
+  claim (result == :same) == @shares_one_with(other)
+
   if @names.is_empty() or other.names.is_empty() { return :unknown }
   if @shares_one_with(other) { return :same }
   is_alike = @names.any(mine => other.names.any(theirs => are_alike(mine, theirs)))

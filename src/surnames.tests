@@ -27,3 +27,41 @@ expect compare(each("", "?", " / "), each("", "?", "Miller")) == :unknown
 test "the order of two names doesn't matter" (first: Text, second: Text) {
   expect compare(first, second) == compare(second, first)
 }
+
+// Every word of up to four letters that can be made from three.
+fn short_words() -> List<List<Char>> {
+  var words: List<List<Char>> = [[]]
+  for index in 0..40 {
+    for letter in "abc".chars { words.push(words[index] + [letter]) }
+  }
+
+  words
+}
+
+// Makes each slip by hand. Adding a letter to one word is dropping it from the other.
+fn can_slip_to(word: [Char], target: [Char]) -> Bool {
+  for at in 0..word.size {
+    var dropped = copy word, swapped = copy word, changed = copy word
+    _ = dropped.remove(at)
+    if at > 0 { swapped.swap(at - 1, at) }
+    changed[at] = target.get(at) else word[at]
+    if dropped == target or swapped == target or changed == target { return true }
+  }
+
+  false
+}
+
+test "the slips are just those that can be made by hand" {
+  words = short_words()
+  for first in words {
+    for second in words {
+      expected = first != second and (can_slip_to(first, second) or can_slip_to(second, first))
+      expect is_one_slip_apart(first, second) == expected
+    }
+  }
+}
+
+test "a slip counts once the longer name has five letters" {
+  expect compare("Olsen", each("Olson", "Olsn", "Oslen")) == :alike
+  expect compare("Reed", each("Reid", "Red")) == :different
+}

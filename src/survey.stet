@@ -59,6 +59,7 @@ pub fn Survey.new(
 // route.
 pub fn Survey.gap(self, box: Size, home: Size) -> Miles? {
   claim (result is none) == (@boxes[box].place is none or @homes[home].passes.is_empty())
+  claim if result is some(gap) { gap >= 0 }
   claim if result is some(gap) and @boxes[box].place is some(place) {
     @homes[home].passes.any(pass => pass.gap(place.position) == gap)
       and @homes[home].passes.all(pass => pass.gap(place.position) >= gap)
