@@ -12,6 +12,7 @@ pub fn pair(survey: Survey) -> List<Size?> {
   claim shares_only_on_evidence(survey, result)
   claim leaves_namesakes_open(survey, result)
   claim passes_over_no_likely_home(survey, result)
+  claim chooses_within_reach(survey, result)
 
   var home_of = survey.boxes.map(box => box.mailbox.written_home)
   var is_decided = home_of.map(home => home is not none)
@@ -85,7 +86,7 @@ spec fn stands_apart(survey: Survey, box: Size, home: Size) -> Bool {
 
 pub spec fn is_namesake(survey: Survey, box: Size, home: Size, other: Size) -> Bool {
   survey.homes[other].home.surnames.shares_one_with(survey.homes[home].home.surnames)
-    or survey.likeness(box, other) is :same | :alike
+    or survey.names_match(box, other)
 }
 
 pub spec fn is_written_in_book(survey: Survey, home: Size) -> Bool {
@@ -101,11 +102,27 @@ pub spec fn passes_over_no_likely_home(survey: Survey, home_of: [Size?]) -> Bool
       if survey.boxes[box].mailbox.written_home is none
           and home_of[box] is some(home)
           and not is_written_in_book(survey, true_home)
-          and survey.likeness(box, true_home) is :same | :alike
-          and survey.gap(box, true_home) is some(gap)
-          and gap <= survey.tolerance {
+          and survey.names_match(box, true_home)
+          and survey.is_within(box, true_home, survey.tolerance) {
         home == true_home
       }
+    }
+  }
+}
+
+// The program only chooses a home that's within reach, and a stranger's only as a last resort.
+pub spec fn chooses_within_reach(survey: Survey, home_of: [Size?]) -> Bool {
+  home_of.size == survey.boxes.size and every box in 0..home_of.size {
+    if survey.boxes[box].mailbox.written_home is none and home_of[box] is some(home) {
+      is_offered(survey, box, home)
+    }
+  }
+}
+
+spec fn is_offered(survey: Survey, box: Size, home: Size) -> Bool {
+  survey.is_in_reach(box, home) and every other in 0..survey.homes.size {
+    if survey.is_in_reach(box, other) and survey.names_match(box, other) {
+      survey.names_match(box, home)
     }
   }
 }
@@ -123,7 +140,9 @@ fn written_homes(survey: Survey) -> List<Bool> {
 // A box with a surname that matches a home nearby is never offered a stranger's. If it loses that
 // home, it's more likely to be the family's second box.
 fn strongest_first(survey: Survey) -> List<Candidate> {
-  claim every candidate in result { survey.is_measured(candidate) }
+  claim every candidate in result {
+    survey.is_measured(candidate) and is_offered(survey, candidate.box, candidate.home)
+  }
 
   var offered = List<Candidate>()
   for box in 0..survey.boxes.size {

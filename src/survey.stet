@@ -119,15 +119,35 @@ pub fn Survey.reach(self, likeness: Likeness) -> Miles {
 
 pub fn Survey.roadside_penalty(self) -> Miles { @tolerance.div(2, :up) }
 
+pub spec fn Survey.is_within(self, box: Size, home: Size, distance: Miles) -> Bool {
+  box < @boxes.size and home < @homes.size and @gap(box, home) is some(gap) and gap <= distance
+}
+
+pub spec fn Survey.names_match(self, box: Size, home: Size) -> Bool {
+  box < @boxes.size and home < @homes.size and @likeness(box, home) is :same | :alike
+}
+
+pub spec fn Survey.is_in_reach(self, box: Size, home: Size) -> Bool {
+  @is_within(box, home, if @names_match(box, home) { @tolerance * 3 } else { @tolerance })
+}
+
+// The wrong side of the road adds half the tolerance at most, rounded up to a thousandth.
 pub spec fn Survey.is_measured(self, candidate: Candidate) -> Bool {
-  candidate.box < @boxes.size
-    and candidate.home < @homes.size
+  @is_in_reach(candidate.box, candidate.home)
     and @gap(candidate.box, candidate.home) == candidate.gap
+    and @likeness(candidate.box, candidate.home) == candidate.likeness
+    and 0 <= (candidate.cost - candidate.gap) * 2 <= @tolerance + 0.001
 }
 
 // Returns the best first.
 pub fn Survey.candidates(self, box: Size) -> List<Candidate> {
-  claim every candidate in result { @is_measured(candidate) }
+  // They're all the homes within reach of the box, and no others.
+  claim every candidate in result { candidate.box == box and @is_measured(candidate) }
+  claim every home in 0..@homes.size {
+    if @is_in_reach(box, home) {
+      any candidate in result { candidate.home == home }
+    }
+  }
 
   var found = List<Candidate>()
   for home, placed in @homes {
