@@ -14,13 +14,21 @@ pub fn pair(survey: Survey) -> List<Size?> {
   claim passes_over_no_likely_home(survey, result)
   claim chooses_within_reach(survey, result)
 
+  // Leaving every box to the carrier would keep those rules, so this says when it may not.
+  claim every box in 0..result.size {
+    every home in 0..survey.homes.size {
+      if is_clear_case(survey, box, home) { result[box] == home }
+    }
+  }
+
   var home_of = survey.boxes.map(box => box.mailbox.written_home)
   var is_decided = home_of.map(home => home is not none)
   is_written = written_homes(survey)
 
   // A home is spoken for once it has a box, or is one of the choices that are left to the carrier.
   var is_spoken_for = copy is_written
-  for candidate in strongest_first(survey) {
+  offered = strongest_first(survey)
+  for at, candidate in offered {
     // Neither half of a pair can be taken again.
     invariant every box in 0..home_of.size {
       if home_of[box] is some(home) {
@@ -28,9 +36,34 @@ pub fn pair(survey: Survey) -> List<Size?> {
       }
     }
 
+    invariant every home in 0..is_written.size {
+      if is_written[home] { is_spoken_for[home] }
+    }
+
+    // Nothing that comes before a clear case takes its box or its home.
+    invariant every box in 0..home_of.size {
+      every home in 0..survey.homes.size {
+        if is_clear_case(survey, box, home) and home_of[box] != home {
+          not is_decided[box] and not is_spoken_for[home] and any later in at..offered.size {
+            offered[later].box == box and offered[later].home == home
+          }
+        }
+      }
+    }
+
     if is_decided[candidate.box] or is_spoken_for[candidate.home] { continue }
 
     others = rivals(survey, candidate, is_written, is_spoken_for)
+    prove every later in at + 1..offered.size {
+      if is_clear_case(survey, offered[later].box, offered[later].home) {
+        spares(candidate, others, offered[later])
+      }
+    } by {
+      clear_case_is_spared(survey, candidate, others, offered[later])
+    }
+
+    prove if is_clear_case(survey, candidate.box, candidate.home) { others.is_empty() }
+
     if others.is_empty() { home_of[candidate.box] = candidate.home }
     is_decided[candidate.box] = true
     is_spoken_for[candidate.home] = true
@@ -127,6 +160,30 @@ spec fn is_offered(survey: Survey, box: Size, home: Size) -> Bool {
   }
 }
 
+// A box and a home within its reach have the same surname, the carrier has written nothing about
+// either, and neither has a competitor.
+pub spec fn is_clear_case(survey: Survey, box: Size, home: Size) -> Bool {
+  survey.is_in_reach(box, home)
+    and survey.likeness(box, home) == :same
+    and survey.boxes[box].mailbox.written_home is none
+    and not is_written_in_book(survey, home)
+    and stands_apart(survey, box, home)
+    and every other in 0..survey.boxes.size {
+      other == box or not competes_for(survey, other, home)
+    }
+}
+
+// A box competes for a home if it has that family's surname, or that of a nearby household that
+// shares one with it. It can from a tolerance beyond its reach, as the namesake of a home at the
+// edge.
+spec fn competes_for(survey: Survey, box: Size, home: Size) -> Bool {
+  survey.is_within(box, home, survey.tolerance * 4) and any near in 0..survey.homes.size {
+    survey.is_in_reach(box, near)
+      and survey.names_match(box, near)
+      and is_namesake(survey, box, near, home)
+  }
+}
+
 // Says of each home whether the carrier wrote its address beside a box.
 fn written_homes(survey: Survey) -> List<Bool> {
   claim result.size == survey.homes.size
@@ -142,6 +199,23 @@ fn written_homes(survey: Survey) -> List<Bool> {
 fn strongest_first(survey: Survey) -> List<Candidate> {
   claim every candidate in result {
     survey.is_measured(candidate) and is_offered(survey, candidate.box, candidate.home)
+  }
+
+  // Every home in reach with the box's own surname is offered, ahead of the rest and nearest first.
+  claim every box in 0..survey.boxes.size {
+    every home in 0..survey.homes.size {
+      if survey.is_in_reach(box, home) and survey.likeness(box, home) == :same {
+        any candidate in result { candidate.box == box and candidate.home == home }
+      }
+    }
+  }
+
+  claim every later in 0..result.size {
+    every earlier in 0..later {
+      if result[later].likeness == :same {
+        result[earlier].likeness == :same and result[earlier].cost <= result[later].cost
+      }
+    }
   }
 
   var offered = List<Candidate>()
@@ -162,11 +236,16 @@ fn rivals(
   is_spoken_for: [Bool],
 ) -> List<Size> {
   proved require survey.is_measured(best) and is_written.size == survey.homes.size
+  proved require is_spoken_for.size == survey.homes.size
   proved require every home in 0..is_written.size {
     is_written[home] == is_written_in_book(survey, home)
+      and (is_spoken_for[home] or not is_written[home])
   }
 
   claim if result.is_empty() { stands_apart(survey, best.box, best.home) }
+
+  // A home with the box's own surname has no rivals but its close namesakes.
+  claim if best.likeness == :same { are_close_namesakes(survey, best, result) }
 
   var found = List<Size>()
   for home in 0..survey.homes.size {
@@ -195,4 +274,33 @@ pub fn is_close_namesake(survey: Survey, best: Candidate, other: Size) -> Bool {
   names = survey.homes[other].home.surnames
   names.shares_one_with(survey.homes[best.home].home.surnames)
     or survey.likeness(best.box, other).is_match
+}
+
+spec fn are_close_namesakes(survey: Survey, best: Candidate, homes: [Size]) -> Bool {
+  every home in homes {
+    home != best.home
+      and survey.is_within(best.box, home, best.gap + survey.tolerance)
+      and is_namesake(survey, best.box, best.home, home)
+      and not is_written_in_book(survey, home)
+  }
+}
+
+spec fn spares(earlier: Candidate, its_rivals: [Size], later: Candidate) -> Bool {
+  (earlier.box == later.box and earlier.home == later.home)
+    or (earlier.box != later.box and earlier.home != later.home and not its_rivals.has(later.home))
+}
+
+proof fn clear_case_is_spared(
+  survey: Survey,
+  earlier: Candidate,
+  its_rivals: [Size],
+  clear: Candidate,
+) {
+  require survey.is_measured(earlier) and survey.is_measured(clear)
+  require is_clear_case(survey, clear.box, clear.home)
+  require earlier.likeness == :same and earlier.cost <= clear.cost
+  require not is_written_in_book(survey, earlier.home)
+  require are_close_namesakes(survey, earlier, its_rivals)
+
+  claim spares(earlier, its_rivals, clear)
 }
