@@ -35,6 +35,9 @@ SPEC.md is a short brief. These are the readings that the program takes, for the
   tolerance farther, but only if the carrier also passes that home on her right.
 - A box with no matching surname nearby gets the nearest free home as a guess, unless another is
   within half the tolerance of being as good. A box with a matching surname nearby never does.
+- The choices for an open box are the homes in reach with its surname. If those all have boxes, the
+  other homes in reach that don't are added. Each brings any namesake that distance can't separate
+  from it, even one that's out of reach. Failing all that, they're the strangers' homes in reach.
 - When two boxes with a home's surname want it, the better one gets it, or the earlier in a tie, and
   both are marked.
 - A box is marked, and never dropped, if its reading is outside the route, runs backward from a

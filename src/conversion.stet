@@ -84,7 +84,9 @@ fn choices_for(survey: Survey, box: Size, has_box: [Bool]) -> List<Size> {
   // A namesake that kept the box from being paired may itself be out of reach.
   var homes = likely.map(found => found.home)
   for home in 0..survey.homes.size {
-    if pairing.is_close_namesake(survey, likely[0], home) { _ = homes.push_unique(home) }
+    gap = survey.gap(box, home) else continue
+    if gap > survey.reach(:same) + survey.tolerance or homes.has(home) { continue }
+    if likely.any(found => pairing.is_close_namesake(survey, found, home)) { homes.push(home) }
   }
 
   homes

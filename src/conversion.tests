@@ -34,6 +34,12 @@ test "namesakes are offered as choices, without the strangers beside them" {
   expect stops(one_way, ["1,1,Lee"], ["710,Mill Rd,Lee", "1310,Mill Rd,Lee"])[0].choices == [0, 1]
 }
 
+test "the namesake that kept a box open is among its choices, even if a nearer home is taken" {
+  homes = ["1000,Mill Rd,Lee", "1290,Mill Rd,Lee", "1310,Mill Rd,Lee"]
+  found = stops(one_way, ["1,1,Lee,,1000 Mill Rd", "2,1,Lee"], homes)
+  expect found[1].status() == :settle and found[1].choices == [0, 1, 2]
+}
+
 test "a nameless box beside a home that's taken is offered it, and casts no doubt on it" {
   found = stops(one_way, ["1,1,Lee", "2,1,"], ["1000,Mill Rd,Lee"])
   expect found.map(stop => stop.status()) == [:matched, :settle] and found[1].choices == [0]
