@@ -25,6 +25,9 @@ pub data Stop {
 pub type Status = confirmed | matched | check | settle | unmatched
 
 pub fn Stop.status(self) -> Status {
+  claim (result == :confirmed) == (@mailbox.written_home is not none)
+  claim if result is :matched | :check { @home is not none }
+
   if @mailbox.written_home is not none { return :confirmed }
   if @home is none {
     return if @choices.is_empty() { :unmatched } else { :settle }
@@ -45,6 +48,33 @@ pub fn convert(survey: Survey) -> List<Stop> {
   claim every box in 0..result.size {
     if result[box].status() == :matched {
       result[box].home is some(home) and is_beyond_doubt(survey, box, home)
+    }
+  }
+
+  // Nor does a bad reading.
+  claim every box in 0..result.size {
+    if result[box].status() == :matched { has_sound_reading(survey, box) }
+  }
+
+  // A box with no home is offered every one in reach that has its surname, and none of those homes
+  // goes unmarked to another box.
+  claim every box in 0..result.size {
+    every home in 0..survey.homes.size {
+      if result[box].home is none and is_family_home(survey, box, home) {
+        result[box].choices.has(home)
+          and every stop in result { stop.home != home or stop.status() != :matched }
+      }
+    }
+  }
+
+  // Marking every stop would keep those rules, so this says when it may not.
+  claim every box in 0..result.size {
+    every home in 0..survey.homes.size {
+      if pairing.is_clear_case(survey, box, home)
+          and survey.is_within(box, home, survey.tolerance)
+          and has_sound_reading(survey, box) {
+        result[box].home == home and result[box].status() == :matched
+      }
     }
   }
 
@@ -70,9 +100,36 @@ spec fn is_beyond_doubt(survey: Survey, box: Size, home: Size) -> Bool {
     and gap <= survey.tolerance
 }
 
+spec fn is_family_home(survey: Survey, box: Size, home: Size) -> Bool {
+  survey.is_in_reach(box, home) and survey.names_match(box, home)
+}
+
+// The reading is on the route, it's in order with the ones on either side, and its leg's two
+// lengths differ by no more than a tenth plus 0.2 mile.
+spec fn has_sound_reading(survey: Survey, box: Size) -> Bool {
+  if box >= survey.boxes.size { return false }
+
+  place = survey.boxes[box].place else return false
+  leg = survey.route.legs.get(place.leg) else return false
+  by_county = miles.between(leg.from_mile, leg.to_mile)
+  by_odometer = leg.odometer_end - leg.odometer_start
+  reading = survey.boxes[box].mailbox.odometer
+  (miles.between(by_county, by_odometer) - 0.2) * 10 <= by_county
+    and (box == 0 or survey.boxes[box - 1].mailbox.odometer <= reading)
+    and (box + 1 == survey.boxes.size or reading <= survey.boxes[box + 1].mailbox.odometer)
+}
+
 // Lists the homes that have the box's surname. If they all have boxes, it adds the others nearby
 // that don't, and only as a last resort the strangers' homes that do.
 fn choices_for(survey: Survey, box: Size, has_box: [Bool]) -> List<Size> {
+  claim every home in 0..survey.homes.size {
+    if is_family_home(survey, box, home) { result.has(home) }
+  }
+
+  claim every home in result {
+    if survey.names_match(box, home) { pairing.competes_for(survey, box, home) }
+  }
+
   candidates = survey.candidates(box)
   is_family_free = candidates.any(found => found.likeness.is_match and not has_box[found.home])
   likely = candidates.filter(found => {
@@ -99,6 +156,13 @@ fn doubts_about(
   choices: [List<Size>],
   has_box: [Bool],
 ) -> List<Doubt> {
+  claim if survey.boxes[box].mailbox.written_home is none and home is some(paired) {
+    result.is_empty()
+      == (is_beyond_doubt(survey, box, paired)
+        and is_uncontested(survey, paired, choices)
+        and has_sound_reading(survey, box))
+  }
+
   if survey.boxes[box].mailbox.written_home is not none { return [] }
 
   var doubts = List<Doubt>()
@@ -108,6 +172,9 @@ fn doubts_about(
 }
 
 fn pairing_doubts(survey: Survey, box: Size, home: Size, choices: [List<Size>]) -> List<Doubt> {
+  claim result.is_empty()
+    == (is_beyond_doubt(survey, box, home) and is_uncontested(survey, home, choices))
+
   var doubts = List<Doubt>()
   match survey.likeness(box, home) {
     :same => {}
@@ -126,9 +193,17 @@ fn pairing_doubts(survey: Survey, box: Size, home: Size, choices: [List<Size>]) 
   doubts
 }
 
+spec fn is_uncontested(survey: Survey, home: Size, choices: [List<Size>]) -> Bool {
+  every other, homes in choices { not (homes.has(home) and survey.names_match(other, home)) }
+}
+
 // For a box whose surname is on no home nearby, finds the nearest home that has it and lacks a box.
 // That's the likely one if the reading is wrong, or the family lives past where the route turns.
 fn family_elsewhere(survey: Survey, box: Size, has_box: [Bool]) -> Doubt? {
+  claim every home in 0..survey.homes.size {
+    if is_family_home(survey, box, home) { result is none }
+  }
+
   if survey.candidates(box).any(found => found.likeness.is_match) { return none }
 
   var found = List<(Miles, Size)>()
@@ -142,6 +217,8 @@ fn family_elsewhere(survey: Survey, box: Size, has_box: [Bool]) -> Doubt? {
 }
 
 fn reading_doubts(survey: Survey, box: Size) -> List<Doubt> {
+  claim result.is_empty() == has_sound_reading(survey, box)
+
   place = survey.boxes[box].place else return [:off_route]
 
   // When two readings run backward there's no telling which is wrong, so both are marked.

@@ -176,7 +176,7 @@ pub spec fn is_clear_case(survey: Survey, box: Size, home: Size) -> Bool {
 // A box competes for a home if it has that family's surname, or that of a nearby household that
 // shares one with it. It can from a tolerance beyond its reach, as the namesake of a home at the
 // edge.
-spec fn competes_for(survey: Survey, box: Size, home: Size) -> Bool {
+pub spec fn competes_for(survey: Survey, box: Size, home: Size) -> Bool {
   survey.is_within(box, home, survey.tolerance * 4) and any near in 0..survey.homes.size {
     survey.is_in_reach(box, near)
       and survey.names_match(box, near)
