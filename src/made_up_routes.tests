@@ -1,14 +1,48 @@
 // Makes up routes whose true pairing is known, and sees how the whole conversion does on them. It
 // works in floats from the true miles, and shares no arithmetic with the program.
 import random
+import ./address { Numbering }
 import ./conversion
 import ./samples { survey_of }
+import ./survey { Survey, Tolerance }
 
 data MadeUp {
+  numbering: Numbering,
+  tolerance: Tolerance,
   turns: List<Text> = [],
-  boxes: List<Text> = [],
-  homes: List<Text> = [],
-  true_homes: List<Size> = [],  // one for each box
+  homes: List<TrueHome> = [],
+  boxes: List<TrueBox> = [],
+}
+
+// Where a home or its lane meets the route.
+data Entrance { road: Int, number: Int, mile: F64 }
+
+data TrueHome { number: Int, street: Text, surname: Text, lane_end: Text, entrance: Entrance }
+
+data TrueBox {
+  home: Size,
+  miles_driven: F64,
+  reading: Text,
+  surname: Text,
+  is_on_left: Bool,
+  is_across: Bool,
+  is_near_a_turn: Bool,
+}
+
+// The stretch of a road that the route drives, which starts after `driven` miles.
+data Stretch {
+  road: Int,
+  low_mile: F64,
+  length: F64,
+  is_rising: Bool,
+  doubles_back: Bool,
+  driven: F64,
+}
+
+data Odometer { start: F64, rate: F64, places: Int }
+
+fn Odometer.reading(self, miles_driven: F64) -> Text {
+  (@start + @rate * miles_driven).to_fixed(@places)
 }
 
 // There are few enough that neighbors often share one.
@@ -17,84 +51,166 @@ const families = [
   "Kim", "Lee", "Miller", "Ng", "Olsen", "Olson", "Patel", "Quinn", "Reed",
 ]
 
-data BoxOnRoad { miles_driven: F64, surname: Text, home: Size }
+const numbers_per_mile: [address.NumbersPerMile] = [100, 400, 1000, 5280]
 
-// Every second road is driven out and back. The odometer shows tenths, and is up to 8% off.
-fn make_up(seed: Int) -> MadeUp {
-  var rng = random.new(seed), made = MadeUp {}, driven = 0.0
-  start = 1000.0 * rng.float()
-  rate = 0.92 + 0.16 * rng.float()
-  for road in 0..6 {
-    length = F64(rng.between(1, 4))
-    doubles_back = road % 2 == 1
-    made.turns.push("{(start + rate * driven).to_fixed(1)},Road {road},0,{length}")
-    if doubles_back {
-      made.turns.push("{(start + rate * (driven + length)).to_fixed(1)},Road {road},{length},0")
-    }
-
-    for box in settle_road(edit rng, edit made.homes, road, length, doubles_back) {
-      reading = start + rate * (driven + box.miles_driven)
-      made.boxes.push("{made.boxes.size + 1},{reading.to_fixed(1)},{box.surname}")
-      made.true_homes.push(box.home)
-    }
-
-    driven += if doubles_back { 2.0 * length } else { length }
+// Every second road is driven out and back. A road may be joined at any mile, and driven either
+// way. The odometer is up to 8% off, and shows tenths, or hundredths if it's a fine one.
+fn make_up(seed: Int, is_fine: Bool) -> MadeUp {
+  var rng = random.new(seed), driven = 0.0
+  var made = MadeUp {
+    numbering: Numbering {
+      per_mile: numbers_per_mile[rng.below(numbers_per_mile.size)],
+      odd_side: if rng.chance(0.5) { :left } else { :right },
+    },
+    tolerance: if is_fine { 0.02 } else { 0.1 },
   }
 
-  made.turns.push((start + rate * driven).to_fixed(1))
+  odometer = Odometer {
+    start: 1000.0 * rng.float(),
+    rate: 0.92 + 0.16 * rng.float(),
+    places: if is_fine { 2 } else { 1 },
+  }
+
+  for road in 0..6 {
+    stretch = Stretch {
+      road,
+      low_mile: if rng.chance(0.3) { 0.0 } else { F64(rng.between(1, 40)) / 4.0 },
+      length: F64(rng.between(1, 4)),
+      is_rising: rng.chance(0.5),
+      doubles_back: road % 2 == 1,
+      driven,
+    }
+
+    made.add_turns(stretch, odometer)
+    first_home = made.homes.size
+    made.add_homes(edit rng, stretch)
+    for home in first_home..made.homes.size {
+      // One home in ten has no box.
+      if rng.chance(0.9) {
+        made.boxes.push(made.box_for(edit rng, home, stretch, odometer))
+      }
+    }
+
+    driven += if stretch.doubles_back { 2.0 * stretch.length } else { stretch.length }
+  }
+
+  made.turns.push(odometer.reading(driven))
+
+  // The boxes in a cluster stand in any order.
+  rng.shuffle(edit made.boxes)
+  made.boxes.sort_by(box => box.miles_driven)
   made
 }
 
-// Adds a road's homes, some of them up lanes, and returns their boxes in the order they're reached.
-// One home in ten has no box, and one box in ten has no name.
-fn settle_road(
-  edit rng: random.Rng,
-  edit homes: List<Text>,
-  road: Int,
-  length: F64,
-  doubles_back: Bool,
-) -> List<BoxOnRoad> {
-  var boxes = List<BoxOnRoad>(), number = rng.between(1, 400)
-  while F64(number) < 1000.0 * length {
-    is_lane = rng.chance(0.2)
-    home_count = if is_lane { 3 } else { 1 }
-    mile = F64(number) / 1000.0
-    is_served_coming_back = doubles_back and number % 2 == 1 and rng.chance(0.8)
-    for _ in 0..home_count {
-      family = families[rng.below(families.size)]
-      if rng.chance(0.9) {
-        boxes.push(BoxOnRoad {
-          miles_driven: if is_served_coming_back { 2.0 * length - mile } else { mile },
-          surname: if rng.chance(0.9) { family } else { "" },
-          home: homes.size,
-        })
-      }
-
-      homes.push(
-        if is_lane {
-          "{homes.size},Back Ln,{family},{number} Road {road}"
-        } else {
-          "{number},Road {road},{family}"
-        }
-      )
-    }
-
-    number += rng.between(1, 400)
+fn MadeUp.add_turns(edit self, stretch: Stretch, odometer: Odometer) {
+  high_mile = stretch.low_mile + stretch.length
+  (first, last) = if stretch.is_rising {
+    (stretch.low_mile, high_mile)
+  } else {
+    (high_mile, stretch.low_mile)
   }
 
-  rng.shuffle(edit boxes)
-  boxes.sorted_by(box => box.miles_driven)
+  @turns.push("{odometer.reading(stretch.driven)},Road {stretch.road},{first},{last}")
+  if stretch.doubles_back {
+    @turns.push(
+      "{odometer.reading(stretch.driven + stretch.length)},Road {stretch.road},{last},{first}"
+    )
+  }
 }
 
-fn stops_of(made: MadeUp) -> List<conversion.Stop> {
-  boxes: List<Str> = made.boxes.map(box => box[..])
-  homes: List<Str> = made.homes.map(home => home[..])
-  conversion.convert(survey_of(made.turns.join("\n"), boxes, homes))
+// Adds a road's homes, some of them up lanes.
+fn MadeUp.add_homes(edit self, edit rng: random.Rng, stretch: Stretch) {
+  per_mile = F64(@numbering.per_mile)
+  longest_step = @numbering.per_mile * 4 / 10
+  road = stretch.road
+  var number =
+    (stretch.low_mile * per_mile).to_int_clamped(0, 999_999) + rng.between(1, longest_step)
+  while F64(number) / per_mile < stretch.low_mile + stretch.length {
+    is_lane = rng.chance(0.2)
+    home_count = if is_lane { 3 } else { 1 }
+    for _ in 0..home_count {
+      @homes.push(TrueHome {
+        number: if is_lane { @homes.size } else { number },
+        street: if is_lane { "Back Ln" } else { "Road {road}" },
+        surname: families[rng.below(families.size)],
+        lane_end: if is_lane { "{number} Road {road}" } else { "" },
+        entrance: Entrance { road, number, mile: F64(number) / per_mile },
+      })
+    }
+
+    number += rng.between(1, longest_step)
+  }
 }
 
-test "boxes stay in order, and no home gets two" (seed: Int) {
-  made = make_up(seed)
-  stops = stops_of(made)
+// A home on her left is usually served on the way back, if there is one. One box in ten stands on
+// her left, and one in ten has no name.
+fn MadeUp.box_for(
+  self,
+  edit rng: random.Rng,
+  home: Size,
+  stretch: Stretch,
+  odometer: Odometer,
+) -> TrueBox {
+  entrance = @homes[home].entrance
+  above_low = entrance.mile - stretch.low_mile
+  along = if stretch.is_rising { above_low } else { stretch.length - above_low }
+  is_left_when_rising = (entrance.number % 2 == 1) == (@numbering.odd_side == :left)
+  is_left_going_out = is_left_when_rising == stretch.is_rising
+  is_coming_back = stretch.doubles_back and is_left_going_out and rng.chance(0.8)
+  miles_driven = stretch.driven + if is_coming_back { 2.0 * stretch.length - along } else { along }
+  is_on_left = rng.chance(0.1)
+
+  TrueBox {
+    home,
+    miles_driven,
+    reading: odometer.reading(miles_driven),
+    surname: if rng.chance(0.9) { @homes[home].surname } else { "" },
+    is_on_left,
+    is_across: is_on_left != (is_left_going_out != is_coming_back),
+    is_near_a_turn: min(along, stretch.length - along) < 0.15,
+  }
+}
+
+fn MadeUp.book_rows(self) -> List<Text> {
+  List.filled_by(@boxes.size, index => {
+    box = @boxes[index]
+    "{index + 1},{box.reading},{box.surname},{if box.is_on_left { "L" } else { "" }}"
+  })
+}
+
+fn MadeUp.county_rows(self) -> List<Text> {
+  @homes.map(home => "{home.number},{home.street},{home.surname},{home.lane_end}")
+}
+
+fn MadeUp.laid_out(self) -> Survey {
+  boxes = @book_rows()
+  homes = @county_rows()
+  survey_of(
+    @turns.join("\n"),
+    boxes.map(row => row[..]),
+    homes.map(row => row[..]),
+    @numbering,
+    @tolerance,
+  )
+}
+
+// A box's reading and a turn's are each off by up to half a digit, and a one-mile leg may read as
+// 0.82 in tenths or 0.91 in hundredths. The box's mile and the home's are each cut to a thousandth.
+test "each box is placed at its true home, on the true side of the road" (
+  seed: Int,
+  is_fine: Bool,
+) {
+  made = make_up(seed, is_fine)
+  laid_out = made.laid_out()
+  for index, box in made.boxes {
+    expect laid_out.gap(index, box.home) is some(gap) and gap <= if is_fine { 0.013 } else { 0.124 }
+    if not box.is_near_a_turn { expect laid_out.is_across(index, box.home) == box.is_across }
+  }
+}
+
+test "boxes stay in order, and no home gets two" (seed: Int, is_fine: Bool) {
+  made = make_up(seed, is_fine)
+  stops = conversion.convert(made.laid_out())
   expect stops.map(stop => stop.mailbox.label) == List.filled_by(made.boxes.size, at => "{at + 1}")
 
   given = stops.filter_map(stop => stop.home)
@@ -102,11 +218,12 @@ test "boxes stay in order, and no home gets two" (seed: Int) {
 }
 
 test "an unmarked stop is right, most are unmarked, and the rest nearly always show the true home" {
+  is_fine = each(false, true)
   var total = 0, unmarked = 0, shown = 0
   for seed in 0..100 {
-    made = make_up(seed)
-    for index, stop in stops_of(made) {
-      truth = made.true_homes[index]
+    made = make_up(seed, is_fine)
+    for index, stop in conversion.convert(made.laid_out()) {
+      truth = made.boxes[index].home
       total += 1
       if stop.home == truth or stop.choices.has(truth) { shown += 1 }
       if stop.status() == :matched {
