@@ -27,6 +27,8 @@ data TrueBox {
   is_on_left: Bool,
   is_across: Bool,
   is_near_a_turn: Bool,
+  has_new_surname: Bool = false,  // the family moved in after the county made its list
+  is_written: Bool = false,       // the carrier wrote its true address beside it
 }
 
 // The stretch of a road that the route drives, which starts after `driven` miles.
@@ -55,7 +57,7 @@ const numbers_per_mile: [address.NumbersPerMile] = [100, 400, 1000, 5280]
 
 // Every second road is driven out and back. A road may be joined at any mile, and driven either
 // way. The odometer is up to 8% off, and shows tenths, or hundredths if it's a fine one.
-fn make_up(seed: Int, is_fine: Bool) -> MadeUp {
+fn make_up(seed: Int, is_fine: Bool, is_messy: Bool = false) -> MadeUp {
   var rng = random.new(seed), driven = 0.0
   var made = MadeUp {
     numbering: Numbering {
@@ -85,9 +87,12 @@ fn make_up(seed: Int, is_fine: Bool) -> MadeUp {
     first_home = made.homes.size
     made.add_homes(edit rng, stretch)
     for home in first_home..made.homes.size {
-      // One home in ten has no box.
-      if rng.chance(0.9) {
-        made.boxes.push(made.box_for(edit rng, home, stretch, odometer))
+      // One home in ten has no box. In a messy book, about as many have two.
+      box_count = if rng.chance(0.1) { 0 } else if is_messy and rng.chance(0.1) { 2 } else { 1 }
+      for _ in 0..box_count {
+        var box = made.box_for(edit rng, home, stretch, odometer)
+        if is_messy { box.mess_up(edit rng) }
+        made.boxes.push(box)
       }
     }
 
@@ -171,10 +176,40 @@ fn MadeUp.box_for(
   }
 }
 
+// A tenth of the boxes have a misspelled surname, a twentieth have another family's, and a tenth
+// have their address written.
+fn TrueBox.mess_up(edit self, edit rng: random.Rng) {
+  @is_written = rng.chance(0.1)
+  if rng.chance(0.05) {
+    @surname = families[rng.below(families.size)]
+    @has_new_surname = true
+  } else if not @surname.is_empty() and rng.chance(0.1) {
+    @surname = misspelled(edit rng, @surname)
+  }
+}
+
+// Drops, doubles or changes a letter, or swaps it with the one before. Olsen may become Olson.
+fn misspelled(edit rng: random.Rng, surname: Str) -> Text {
+  var letters = copy surname.bytes
+  at = rng.between(1, letters.size - 1)
+  match rng.below(4) {
+    0 => _ = letters.remove(at)
+    1 => letters.insert(at, surname[at])
+    2 => letters[at] = if letters[at] == 'o' { 'e' } else { 'o' }
+    else => letters.swap(at - 1, at)
+  }
+
+  letters.utf8_lossy()
+}
+
+fn TrueHome.address(self) -> Text { "{@number} {@street}" }
+
 fn MadeUp.book_rows(self) -> List<Text> {
   List.filled_by(@boxes.size, index => {
     box = @boxes[index]
-    "{index + 1},{box.reading},{box.surname},{if box.is_on_left { "L" } else { "" }}"
+    side = if box.is_on_left { "L" } else { "" }
+    written = if box.is_written { @homes[box.home].address().upper_ascii() } else { "" }
+    "{index + 1},{box.reading},{box.surname},{side},{written}"
   })
 }
 
@@ -208,13 +243,48 @@ test "each box is placed at its true home, on the true side of the road" (
   }
 }
 
-test "boxes stay in order, and no home gets two" (seed: Int, is_fine: Bool) {
-  made = make_up(seed, is_fine)
+test "boxes stay in order, and a home gets two only in writing" (
+  seed: Int,
+  is_fine: Bool,
+  is_messy: Bool,
+) {
+  made = make_up(seed, is_fine, is_messy)
   stops = conversion.convert(made.laid_out())
   expect stops.map(stop => stop.mailbox.label) == List.filled_by(made.boxes.size, at => "{at + 1}")
 
-  given = stops.filter_map(stop => stop.home)
-  expect Set.of(given).size == given.size
+  for index, stop in stops {
+    box = made.boxes[index]
+    expect (stop.status() == :confirmed) == box.is_written
+    if box.is_written {
+      expect stop.home == box.home
+    } else if stop.home is some(home) {
+      expect stops.count(other => other.home == home) == 1
+    }
+  }
+}
+
+fn MadeUp.is_written(self, home: Size) -> Bool {
+  @boxes.any(box => box.is_written and box.home == home)
+}
+
+test "a home isn't chosen while its namesake next door is open" (
+  seed: Int,
+  is_fine: Bool,
+  is_messy: Bool,
+) {
+  made = make_up(seed, is_fine, is_messy)
+  for stop in conversion.convert(made.laid_out()) {
+    if stop.status() == :confirmed { continue }
+    chosen = stop.home else continue
+    home = made.homes[chosen]
+    for index, neighbor in made.homes {
+      is_next_door = neighbor.entrance.road == home.entrance.road
+        and (neighbor.entrance.mile - home.entrance.mile).abs() <= if is_fine { 0.02 } else { 0.1 }
+      if index != chosen and is_next_door and neighbor.surname == home.surname {
+        expect made.is_written(index)
+      }
+    }
+  }
 }
 
 test "an unmarked stop is right, most are unmarked, and the rest nearly always show the true home" {
@@ -234,5 +304,35 @@ test "an unmarked stop is right, most are unmarked, and the rest nearly always s
   }
 
   expect unmarked * 100 >= total * 75
+  expect shown * 100 >= total * 98
+}
+
+// No program could tell a newcomer who has a neighbor's surname from that neighbor. Nor could it
+// tell a family's second box from a namesake's, once their address is written beside just the
+// first.
+fn MadeUp.can_mislead(self, box: TrueBox) -> Bool {
+  box.has_new_surname or (not box.is_written and @is_written(box.home))
+}
+
+test "in a messy book, an unmarked stop is right unless the book itself misleads" {
+  var total = 0, unmarked = 0, wrong = 0, shown = 0
+  for seed in 0..100 {
+    made = make_up(seed, is_fine: false, is_messy: true)
+    for index, stop in conversion.convert(made.laid_out()) {
+      box = made.boxes[index]
+      total += 1
+      if stop.home == box.home or stop.choices.has(box.home) { shown += 1 }
+      if stop.status() is :matched | :confirmed {
+        unmarked += 1
+        if stop.home != box.home {
+          expect made.can_mislead(box)
+          wrong += 1
+        }
+      }
+    }
+  }
+
+  expect unmarked * 100 >= total * 60
+  expect wrong * 400 <= unmarked
   expect shown * 100 >= total * 98
 }
