@@ -6,7 +6,7 @@ import ./conversion
 import ./samples { survey_of }
 import ./survey { Survey, Tolerance }
 
-data MadeUp {
+pub data MadeUp {
   numbering: Numbering,
   tolerance: Tolerance,
   turns: List<Text> = [],
@@ -15,11 +15,11 @@ data MadeUp {
 }
 
 // Where a home or its lane meets the route.
-data Entrance { road: Int, number: Int, mile: F64 }
+pub data Entrance { road: Int, number: Int, mile: F64 }
 
-data TrueHome { number: Int, street: Text, surname: Text, lane_end: Text, entrance: Entrance }
+pub data TrueHome { number: Int, street: Text, surname: Text, lane_end: Text, entrance: Entrance }
 
-data TrueBox {
+pub data TrueBox {
   home: Size,
   miles_driven: F64,
   reading: Text,
@@ -57,7 +57,7 @@ const numbers_per_mile: [address.NumbersPerMile] = [100, 400, 1000, 5280]
 
 // Every second road is driven out and back. A road may be joined at any mile, and driven either
 // way. The odometer is up to 8% off, and shows tenths, or hundredths if it's a fine one.
-fn make_up(seed: Int, is_fine: Bool, is_messy: Bool = false) -> MadeUp {
+pub fn make_up(seed: Int, is_fine: Bool, is_messy: Bool = false) -> MadeUp {
   var rng = random.new(seed), driven = 0.0
   var made = MadeUp {
     numbering: Numbering {
@@ -202,9 +202,9 @@ fn misspelled(edit rng: random.Rng, surname: Str) -> Text {
   letters.utf8_lossy()
 }
 
-fn TrueHome.address(self) -> Text { "{@number} {@street}" }
+pub fn TrueHome.address(self) -> Text { "{@number} {@street}" }
 
-fn MadeUp.book_rows(self) -> List<Text> {
+pub fn MadeUp.book_rows(self) -> List<Text> {
   List.filled_by(@boxes.size, index => {
     box = @boxes[index]
     side = if box.is_on_left { "L" } else { "" }
@@ -213,11 +213,11 @@ fn MadeUp.book_rows(self) -> List<Text> {
   })
 }
 
-fn MadeUp.county_rows(self) -> List<Text> {
+pub fn MadeUp.county_rows(self) -> List<Text> {
   @homes.map(home => "{home.number},{home.street},{home.surname},{home.lane_end}")
 }
 
-fn MadeUp.laid_out(self) -> Survey {
+pub fn MadeUp.laid_out(self) -> Survey {
   boxes = @book_rows()
   homes = @county_rows()
   survey_of(

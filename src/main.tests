@@ -1,5 +1,6 @@
 // These tests run the real main on a simulated machine.
 import server/scenarios { CommandResult, run_command, start_command, write_file }
+import ./made_up_routes { MadeUp, make_up }
 
 const example_turns: [u8] = embed "../example/turns.csv"
 const example_book: [u8] = embed "../example/book.csv"
@@ -57,6 +58,44 @@ test "the list as CSV" with scenarios {
       "1,Abbott,280 Mill Road,matched,",
       `"'3-4","'=Tran, Jr","","unmatched","no home is listed near mile 2.82 of Mill Rd"`,
     ]
+  })
+}
+
+// Runs the command on a made-up route's files, with its county's numbering.
+fn printed_lines(made: MadeUp, format_option: Str) -> List<Text> {
+  write_file("turns", "odometer,road,from,to\n{made.turns.join("\n")}")
+  write_file("book", "box,odometer,surname,side,address\n{made.book_rows().join("\n")}")
+  write_file("county", "number,road,surname,lane_end\n{made.county_rows().join("\n")}")
+  options = "--numbers-per-mile {made.numbering.per_mile} --odd-side {made.numbering.odd_side.name}"
+    + " --tolerance {made.tolerance}{format_option}"
+  ran = run_command("turns book county {options}")
+  expect ran.exit_code == 0
+  ran.stdout.lines().map(line => Text(line))
+}
+
+// The proofs stop before the lines are laid out, so this reads them back.
+test "the table and the CSV show each stop in order" (seed: Int, is_fine: Bool) with scenarios {
+  made = make_up(seed, is_fine, is_messy: true)
+  stops = conversion.convert(made.laid_out())
+  scenarios.run(main, autostart: false, () => {
+    page = printed_lines(made, "")
+    csv_lines = printed_lines(made, " --csv")
+    expect page[stops.size + 1] == "" and csv_lines.size == stops.size + 1
+
+    for index, stop in stops {
+      new_address = if stop.home is some(home) { made.homes[home].address() } else { "" }
+      cells: List<Text> = [
+        "{index + 1}",
+        made.boxes[index].surname,
+        new_address,
+        stop.status().name,
+      ]
+      expect csv_lines[index + 1].replace(`"`, "").starts_with("{cells.join(",")},")
+
+      mark = if stop.status() is :matched | :confirmed { "" } else { "? " }
+      shown = cells.filter(cell => not cell.is_empty()).join(" ")
+      expect page[index + 1].words().list().join(" ").starts_with("{mark}{shown}")
+    }
   })
 }
 
