@@ -12,3 +12,14 @@ test "a number gives the mile and the side" {
   expect spot(Numbering { per_mile: 200, odd_side: :right }, "301 Mill Rd")
     == Spot { road_key: "mill rd", mile: 1.505, side: :right }
 }
+
+test "addresses that differ in any part have different keys" {
+  texts = [
+    "12 Old Mill Pond Rd",
+    "12 Old Mill Pond Ln",
+    "12A Old Mill Pond Rd",
+    "12 A Old Mill Pond Rd",
+    "120 Old Mill Pond Rd",
+  ]
+  expect Set.of(texts.filter_map(text => parse(text)?.key())).size == texts.size
+}

@@ -13,6 +13,7 @@ test "boxes keep the book's order, whatever their numbers and readings" {
 
 test "a box that can't be understood is refused, and not skipped" {
   expect read_rows(",1,Lee") fails Mistake { line: 2, message: "box is blank" }
+  expect read_rows(",,Lee") fails Mistake { line: 2, message: "box is blank" }
   expect read_rows("1,1,Lee,north") fails Mistake {
     line: 2,
     message: "side should be L, R or blank",

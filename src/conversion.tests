@@ -45,6 +45,11 @@ test "a nameless box beside a home that's taken is offered it, and casts no doub
   expect found.map(stop => stop.status()) == [:matched, :settle] and found[1].choices == [0]
 }
 
+test "a stranger's home that has a box isn't offered while others are free" {
+  homes = ["1000,Mill Rd,Lee", "1010,Mill Rd,Ng", "1020,Mill Rd,Roy"]
+  expect stops(one_way, ["1,1,Lee", "2,1,"], homes)[1].choices == [1, 2]
+}
+
 test "a family that lives past the turnaround is pointed out" {
   found = stops(out_and_back, ["1,2,Lee"], ["2900,Mill Rd,Lee", "2600,Mill Rd,Lee"])
   expect found[0].status() == :unmatched and found[0].doubts == [:family_elsewhere(1, 0.6)]

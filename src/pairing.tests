@@ -39,6 +39,16 @@ test "a home that's passed twice goes to the box on its own side" {
   expect numbers(out_and_back, boxes, ["1001,Mill Rd,Lee"]) == "- 1001"
 }
 
+test "of two boxes that want a home, the nearer gets it, or the earlier in a tie" {
+  expect numbers(one_way, ["1,0.9,Lee", "2,1,Lee"], ["1000,Mill Rd,Lee"]) == "- 1000"
+  expect numbers(one_way, ["1,0.9,Lee", "2,1.1,Lee"], ["1000,Mill Rd,Lee"]) == "1000 -"
+}
+
+test "a guess has to be better than the next by half the tolerance" {
+  expect numbers(one_way, ["1,1,"], ["1000,Mill Rd,Lee", "1049,Mill Rd,Ng"]) == "-"
+  expect numbers(one_way, ["1,1,"], ["1000,Mill Rd,Lee", "1050,Mill Rd,Ng"]) == "1000"
+}
+
 test "the box that loses its family's home isn't given a neighbor's" {
   expect numbers(out_and_back, ["1,1,Lee", "2,3,Lee"], ["1000,Mill Rd,Lee", "1001,Mill Rd,Ng"])
     == "1000 -"

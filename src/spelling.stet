@@ -27,3 +27,7 @@ table abbreviated(word: Str) -> Str {
 
 expect road_key(each("North Mill Road", " n.  MILL rd.", "N.Mill Rd")) == "n mill rd"
 expect road_key("Mill Rd") != road_key("Mill Ln")
+expect road_key("Cañon Rd") == "canon rd"
+
+expect road_key("Avenue County Court Drive Highway Lane Street Trail South East West")
+  == "ave co ct dr hwy ln st trl s e w"

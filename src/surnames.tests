@@ -17,6 +17,11 @@ test "one slip of the pen leaves a name alike" {
   expect compare("Hall", "Hill") == :different
 }
 
+test "long names are the same only if all their letters are" {
+  expect compare("Christopherson", "Christophersen") == :alike
+  expect compare("Christopherson", "Kristopherson") == :different
+}
+
 test "a name is alike a longer one that has it as a word" {
   expect compare("Smith", each("Smith-Jones", "Smith Jr.")) == :alike
   expect compare("Van Dyke", "Van Horn") == :different

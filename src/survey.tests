@@ -36,3 +36,14 @@ test "the roadside counts only against a home that she passes on her right" {
   expect ranked_homes(survey_of(out_and_back, ["1,1"], homes)) == [1, 0]
   expect ranked_homes(survey_of(one_way, ["1,1"], homes)) == [0, 1]
 }
+
+test "a leg that stops short of a home doesn't pass it on her right" {
+  sample =
+    survey_of("0,Mill Rd,0,2\n2,Mill Rd,2,1.5\n2.5", ["1,1"], ["1001,Mill Rd", "1020,Mill Rd"])
+  expect ranked_homes(sample) == [0, 1]
+}
+
+test "a home up a lane is looked for only at its end, even if the route drives the lane" {
+  sample = survey_of("0,Mill Rd,0,1\n1,Fox Ln,0,1\n2", ["1,1.9"], ["900,Fox Ln,,1000 Mill Rd"])
+  expect sample.gap(0, 0) == 0.9
+}

@@ -30,5 +30,10 @@ expect_text err "book.csv, line 1: there's no column headed road"
 expect_exit 2 "$PROGRAM" turns.csv book.csv missing
 expect_text err 'no such file or folder'
 
+if [ -w /dev/full ]; then
+  expect_exit 3 sh -c '"$PROGRAM" turns.csv book.csv county.csv > /dev/full'
+  expect_text err 'the output is incomplete'
+fi
+
 expect_exit 0 "$PROGRAM" --help
 expect_text out usage
