@@ -173,9 +173,8 @@ pub spec fn is_clear_case(survey: Survey, box: Size, home: Size) -> Bool {
     }
 }
 
-// A box competes for a home if it has that family's surname, or that of a nearby household that
-// shares one with it. It can from a tolerance beyond its reach, as the namesake of a home at the
-// edge.
+// A box competes for a home if the home is, or is a namesake of, one in its reach with its surname.
+// A close namesake may be a tolerance beyond that reach.
 pub spec fn competes_for(survey: Survey, box: Size, home: Size) -> Bool {
   survey.is_within(box, home, survey.tolerance * 4) and any near in 0..survey.homes.size {
     survey.is_in_reach(box, near)
@@ -290,6 +289,7 @@ spec fn spares(earlier: Candidate, its_rivals: [Size], later: Candidate) -> Bool
     or (earlier.box != later.box and earlier.home != later.home and not its_rivals.has(later.home))
 }
 
+// A candidate that's taken before a clear case touches neither its box nor its home.
 proof fn clear_case_is_spared(
   survey: Survey,
   earlier: Candidate,

@@ -140,7 +140,9 @@ pub fn Route.passes(self, spot: Spot) -> List<Pass> {
   }
 
   var passes = List<Pass>(), leg_start: Miles = 0
-  for leg in @legs {
+  for index, leg in @legs {
+    invariant leg_start == @start_of(index)
+
     if leg.road_key == spot.road_key {
       along = if leg.is_rising() { spot.mile - leg.from_mile } else { leg.from_mile - spot.mile }
       closest = along.clamp(0, leg.length())
