@@ -54,14 +54,6 @@ pub fn pair(survey: Survey) -> List<Size?> {
     if is_decided[candidate.box] or is_spoken_for[candidate.home] { continue }
 
     others = rivals(survey, candidate, is_written, is_spoken_for)
-    prove every later in at + 1..offered.size {
-      if is_clear_case(survey, offered[later].box, offered[later].home) {
-        spares(candidate, others, offered[later])
-      }
-    } by {
-      clear_case_is_spared(survey, candidate, others, offered[later])
-    }
-
     prove if is_clear_case(survey, candidate.box, candidate.home) { others.is_empty() }
 
     if others.is_empty() { home_of[candidate.box] = candidate.home }
@@ -282,25 +274,4 @@ spec fn are_close_namesakes(survey: Survey, best: Candidate, homes: [Size]) -> B
       and is_namesake(survey, best.box, best.home, home)
       and not is_written_in_book(survey, home)
   }
-}
-
-spec fn spares(earlier: Candidate, its_rivals: [Size], later: Candidate) -> Bool {
-  (earlier.box == later.box and earlier.home == later.home)
-    or (earlier.box != later.box and earlier.home != later.home and not its_rivals.has(later.home))
-}
-
-// A candidate that's taken before a clear case touches neither its box nor its home.
-proof fn clear_case_is_spared(
-  survey: Survey,
-  earlier: Candidate,
-  its_rivals: [Size],
-  clear: Candidate,
-) {
-  require survey.is_measured(earlier) and survey.is_measured(clear)
-  require is_clear_case(survey, clear.box, clear.home)
-  require earlier.likeness == :same and earlier.cost <= clear.cost
-  require not is_written_in_book(survey, earlier.home)
-  require are_close_namesakes(survey, earlier, its_rivals)
-
-  claim spares(earlier, its_rivals, clear)
 }

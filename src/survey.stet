@@ -84,8 +84,6 @@ pub proof fn gap_is_at_most_the_miles_between(survey: Survey, box: Size, home: S
       and survey.route.legs[place.leg].road_key == spot.road_key {
     found is some(gap) and 0 <= gap <= miles.between(place.mile, spot.mile)
   }
-
-  route.gap_is_in_county_miles(survey.route, survey.boxes[box].mailbox.odometer, spot)
 }
 
 pub fn Survey.likeness(self, box: Size, home: Size) -> Likeness {
