@@ -8,6 +8,10 @@ SPEC.md is a short brief. These are the readings that the program takes, for the
 - **When can distance separate two neighbors?** When the box is nearer to one by more than the
   tolerance, which is 0.1 mile unless it's set. The side of the road never separates neighbors who
   share a surname, since either box may stand across the road.
+- **Does settling one namesake settle the other?** Yes. A home whose address is written beside one
+  box is no longer considered for any other, so the next box goes unmarked to the remaining
+  namesake. That's wrong if it's really the first home's second box, so the carrier has to write the
+  address beside both. Marking such stops would be safer, but she'd have to settle every namesake.
 - **How does the county number its homes?** 1,000 numbers to the mile from the start of each road,
   with odd numbers on the left as the numbers rise. Both can be set, but only for the whole county.
 - **Who knows where a turn or a lane is?** The list of turns has to give the county's mile at each
@@ -22,6 +26,8 @@ SPEC.md is a short brief. These are the readings that the program takes, for the
 5. A stop without a mark has the right surname at the right distance. Any guess is marked.
 6. An odometer that runs steadily fast or slow doesn't move a box, and its error isn't carried past
    the next turn.
+7. A box that plainly belongs to one home gets it, and isn't marked unless its distance or its
+   reading is in doubt.
 
 ## Other rules
 - A home is considered for a box within the tolerance, or three times that if their surnames are the

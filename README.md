@@ -67,18 +67,56 @@ It exits with 0 when it prints a list, even one with marks, 1 for a mistake in a
 option or a file that can't be read, and 3 if the output couldn't be written.
 
 ## What's proved, and what's only tested
-These are proved, for every route that has been read in:
-- The list has one line for each box, in the book's order.
-- Two boxes get one home only if the carrier wrote its address beside both, and a box with a written
-  address gets that home.
-- When the program chooses a home, every other home with that surname is farther from the box by
-  more than the tolerance, apart from those off the route or already written in the book.
-- A `matched` stop shares a surname with its home, and is within the tolerance of it.
-- A corrected reading stays between its two turns, and depends on no other leg. Drift at a steady
-  rate is undone exactly, if the readings are exact.
+These are proved for every run that prints a list. A box's *reach* is the tolerance, or three times
+that for a home whose surname is the same or alike.
 
-These are only tested: reading the files, deciding that two spellings are one surname or one
-address, placing boxes and homes along the route to measure between them, the notes, and laying the
-lines out as a table or CSV. So is that the program pairs boxes at all, and pairs them rightly. On
-100 made-up routes with drift, lanes, doubling back and common surnames, four stops in five needed
-no mark, and none of those was wrong.
+**The list**
+- It has one line for each row of the book, in the book's order, with that row's box number.
+- A box with a written address gets the county's home with that address, and no two of the county's
+  homes have one address.
+- Two boxes get one home only if the carrier wrote its address beside both.
+
+**Distance**
+- A corrected reading stays between its two turns, and no other leg's readings move it. Drift at a
+  steady rate is undone exactly, if the readings are exact.
+- A home is at the mile and on the side that its number gives, or that of its lane's end.
+- Boxes and homes are measured on one scale, the county's miles along the route, to the nearest pass
+  of the home. On one road, they're never taken to be farther apart than their miles are.
+
+**Choosing a home**
+- When the program chooses a home, every namesake is farther from the box by more than the
+  tolerance, apart from those off the route or already written in the book. A namesake has that
+  home's surname, or one that's the same as or like the box's.
+- So a box is never given a neighbor's home while its own is within the tolerance, has a surname
+  like its own, and isn't written beside another box.
+- The chosen home is within reach, and is a stranger's only if none in reach has a like surname.
+
+**Marks**
+- A `matched` stop shares a surname with its home, and is within the tolerance of it. Its reading is
+  on the route, in order with its neighbors', and on a leg whose length drift can explain.
+- A box that's left open is offered every home in reach with a surname like its own, and none of
+  those is `matched` with another box.
+- A clear case is always paired, and is `matched` if its distance and reading are as above. That's a
+  box and a home in reach with the same surname, where the carrier has written neither, every
+  namesake is farther as above, and no other box within four times the tolerance of the home has a
+  surname like its own or like that of a home that shares one with it.
+
+The proofs begin once a file has been split into rows, and end before the lines are laid out. These
+are only tested:
+- splitting the files into rows, and reading the turns, the county's rows, the options, and a box's
+  reading, surname and side
+- deciding that two spellings are the same surname, like surnames, or one road or address
+- what's chosen outside the clear cases, such as guesses, ties and the weight of the roadside
+- the rest of an open box's choices, the notes, and the table or CSV with its `?` marks
+
+No proof can say that a pairing is right, so that's tested on made-up routes. They have drift, lanes,
+doubling back, roads driven either way, boxes on the left, common surnames and several numberings.
+With readings in tenths:
+
+| 100 routes with | Boxes | Unmarked | Unmarked and wrong | True home shown |
+|-|-|-|-|-|
+| a tidy book | 8,945 | 80% | none | 99.8% |
+| misspelled and changed surnames, written addresses and second boxes | 9,958 | 63% | 11 | 98.6% |
+
+Six of those 11 were newcomers with a neighbor's surname. The other five were a family's second box,
+which went to a namesake next door because the family's address was written beside only the first.
