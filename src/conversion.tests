@@ -40,6 +40,12 @@ test "the namesake that kept a box open is among its choices, even if a nearer h
   expect found[1].status() == :settle and found[1].choices == [0, 1, 2]
 }
 
+test "a box is marked if it may be the second box of a namesake whose address is written" {
+  homes = ["1000,Mill Rd,Miller", "1090,Mill Rd,Miller"]
+  found = stops(out_and_back, ["1,1,Miller,,1000 Mill Rd", "2,3,Miller"], homes)
+  expect found.map(stop => stop.status()) == [:confirmed, :check] and found[1].home == 1
+}
+
 test "a nameless box beside a home that's taken is offered it, and casts no doubt on it" {
   found = stops(one_way, ["1,1,Lee", "2,1,"], ["1000,Mill Rd,Lee"])
   expect found.map(stop => stop.status()) == [:matched, :settle] and found[1].choices == [0]
