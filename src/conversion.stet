@@ -51,7 +51,26 @@ pub fn convert(survey: Survey) -> List<Stop> {
     }
   }
 
-  // Nor does a bad reading.
+  // Nor does a choice between namesakes that distance can't separate, whatever's written beside the
+  // other boxes.
+  claim every box in 0..result.size {
+    if result[box].status() == :matched and result[box].home is some(home) {
+      has_no_close_namesake(survey, box, home)
+    }
+  }
+
+  // So a box that stands at a home with a surname like its own never goes elsewhere unmarked.
+  claim every box in 0..result.size {
+    every true_home in 0..survey.homes.size {
+      if result[box].status() == :matched
+          and survey.names_match(box, true_home)
+          and survey.is_within(box, true_home, survey.tolerance) {
+        result[box].home == true_home
+      }
+    }
+  }
+
+  // A bad reading is marked too.
   claim every box in 0..result.size {
     if result[box].status() == :matched { has_sound_reading(survey, box) }
   }
@@ -98,6 +117,17 @@ spec fn is_beyond_doubt(survey: Survey, box: Size, home: Size) -> Bool {
     and survey.boxes[box].mailbox.surnames.shares_one_with(survey.homes[home].home.surnames)
     and survey.gap(box, home) is some(gap)
     and gap <= survey.tolerance
+}
+
+spec fn has_no_close_namesake(survey: Survey, box: Size, home: Size) -> Bool {
+  box < survey.boxes.size
+    and home < survey.homes.size
+    and survey.gap(box, home) is some(gap)
+    and every other in 0..survey.homes.size {
+      other == home
+        or not survey.is_within(box, other, gap + survey.tolerance)
+        or not pairing.is_namesake(survey, box, home, other)
+    }
 }
 
 spec fn is_family_home(survey: Survey, box: Size, home: Size) -> Bool {

@@ -307,14 +307,8 @@ test "an unmarked stop is right, most are unmarked, and the rest nearly always s
   expect shown * 100 >= total * 98
 }
 
-// No program could tell a newcomer who has a neighbor's surname from that neighbor. Nor could it
-// tell a family's second box from a namesake's, once their address is written beside just the
-// first.
-fn MadeUp.can_mislead(self, box: TrueBox) -> Bool {
-  box.has_new_surname or (not box.is_written and @is_written(box.home))
-}
-
-test "in a messy book, an unmarked stop is right unless the book itself misleads" {
+// No program could tell a newcomer who has a neighbor's surname from that neighbor.
+test "in a messy book, an unmarked stop is right unless its family is new" {
   var total = 0, unmarked = 0, wrong = 0, shown = 0
   for seed in 0..100 {
     made = make_up(seed, is_fine: false, is_messy: true)
@@ -325,7 +319,7 @@ test "in a messy book, an unmarked stop is right unless the book itself misleads
       if stop.status() is :matched | :confirmed {
         unmarked += 1
         if stop.home != box.home {
-          expect made.can_mislead(box)
+          expect box.has_new_surname
           wrong += 1
         }
       }
