@@ -8,10 +8,9 @@ SPEC.md is a short brief. These are the readings that the program takes, for the
 - **When can distance separate two neighbors?** When the box is nearer to one by more than the
   tolerance, which is 0.1 mile unless it's set. The side of the road never separates neighbors who
   share a surname, since either box may stand across the road.
-- **Does settling one namesake settle the other?** Yes. A home whose address is written beside one
-  box is no longer considered for any other, so the next box goes unmarked to the remaining
-  namesake. That's wrong if it's really the first home's second box, so the carrier has to write the
-  address beside both. Marking such stops would be safer, but she'd have to settle every namesake.
+- **Does settling one namesake settle the other?** No. The next box is shown with the remaining
+  namesake's address, but it's marked, since it may be the first home's second box. Leaving it
+  unmarked would save her a step, and now and then send a family's mail next door.
 - **How does the county number its homes?** 1,000 numbers to the mile from the start of each road,
   with odd numbers on the left as the numbers rise. Both can be set, but only for the whole county.
 - **Who knows where a turn or a lane is?** The list of turns has to give the county's mile at each
@@ -21,7 +20,7 @@ SPEC.md is a short brief. These are the readings that the program takes, for the
 1. Every box in my book is on the list once, in the order that I deliver it.
 2. No home gets two boxes, unless I wrote its address beside both.
 3. The program never chooses between neighbors who share a surname when distance can't tell them
-   apart. It leaves them to me.
+   apart. It leaves them to me. Once I've written all but one, it suggests that one, with a mark.
 4. An address that I wrote beside a box is the one that it gets.
 5. A stop without a mark has the right surname at the right distance. Any guess is marked.
 6. An odometer that runs steadily fast or slow doesn't move a box, and its error isn't carried past

@@ -38,7 +38,7 @@ The odometer ran 5.90 mi over 5.40 mi of county road.
 | unmatched | No home is near the box. |
 
 To settle a stop, write its address in the book's `address` column and run the command again. That
-often settles a neighbor too. If a home really has two boxes, write its address beside both.
+often narrows a neighbor's choices too. If a home really has two boxes, write its address beside both.
 
 ## The three files
 Each is CSV in UTF-8, with a row of headings. Other columns are ignored. Take the turns' and the
@@ -94,12 +94,15 @@ that for a home whose surname is the same or alike.
 **Marks**
 - A `matched` stop shares a surname with its home, and is within the tolerance of it. Its reading is
   on the route, in order with its neighbors', and on a leg whose length drift can explain.
+- Every namesake on the route is farther from a `matched` box by more than the tolerance, even one
+  that's written in the book. So a box never goes elsewhere unmarked while a home with a surname like
+  its own is within the tolerance.
 - A box that's left open is offered every home in reach with a surname like its own, and none of
   those is `matched` with another box.
-- A clear case is always paired, and is `matched` if its distance and reading are as above. That's a
-  box and a home in reach with the same surname, where the carrier has written neither, every
-  namesake is farther as above, and no other box within four times the tolerance of the home has a
-  surname like its own or like that of a home that shares one with it.
+- A clear case is always paired, and is `matched` if its distance, reading and namesakes are as
+  above. That's a box and a home in reach with the same surname, where the carrier has written
+  neither, every unwritten namesake is farther as above, and no other box within four times the
+  tolerance of the home has a surname like its own or like that of a home that shares one with it.
 
 The proofs begin once a file has been split into rows, and end before the lines are laid out. These
 are only tested:
@@ -116,7 +119,6 @@ With readings in tenths:
 | 100 routes with | Boxes | Unmarked | Unmarked and wrong | True home shown |
 |-|-|-|-|-|
 | a tidy book | 8,945 | 80% | none | 99.8% |
-| misspelled and changed surnames, written addresses and second boxes | 9,958 | 63% | 11 | 98.6% |
+| misspelled and changed surnames, written addresses and second boxes | 9,958 | 62% | 6 | 98.6% |
 
-Six of those 11 were newcomers with a neighbor's surname. The other five were a family's second box,
-which went to a namesake next door because the family's address was written beside only the first.
+All six were newcomers with a neighbor's surname.

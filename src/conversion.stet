@@ -9,6 +9,7 @@ pub type Doubt =
   | no_surname
   | different_surname
   | far(Miles)
+  | namesake(home: Size)                      // it has a box in writing, and may have this one too
   | contested(box: Size)                      // a box with no home may belong to this one
   | family_elsewhere(home: Size, gap: Miles)  // a home with the surname and no box, out of reach
   | off_route
@@ -91,6 +92,7 @@ pub fn convert(survey: Survey) -> List<Stop> {
     every home in 0..survey.homes.size {
       if pairing.is_clear_case(survey, box, home)
           and survey.is_within(box, home, survey.tolerance)
+          and has_no_close_namesake(survey, box, home)
           and has_sound_reading(survey, box) {
         result[box].home == home and result[box].status() == :matched
       }
@@ -173,7 +175,9 @@ fn choices_for(survey: Survey, box: Size, has_box: [Bool]) -> List<Size> {
   for home in 0..survey.homes.size {
     gap = survey.gap(box, home) else continue
     if gap > survey.reach(:same) + survey.tolerance or homes.has(home) { continue }
-    if likely.any(found => pairing.is_close_namesake(survey, found, home)) { homes.push(home) }
+    if likely.any(found => pairing.is_close_namesake(survey, box, found.home, home)) {
+      homes.push(home)
+    }
   }
 
   homes
@@ -189,6 +193,7 @@ fn doubts_about(
   claim if survey.boxes[box].mailbox.written_home is none and home is some(paired) {
     result.is_empty()
       == (is_beyond_doubt(survey, box, paired)
+        and has_no_close_namesake(survey, box, paired)
         and is_uncontested(survey, paired, choices)
         and has_sound_reading(survey, box))
   }
@@ -203,7 +208,9 @@ fn doubts_about(
 
 fn pairing_doubts(survey: Survey, box: Size, home: Size, choices: [List<Size>]) -> List<Doubt> {
   claim result.is_empty()
-    == (is_beyond_doubt(survey, box, home) and is_uncontested(survey, home, choices))
+    == (is_beyond_doubt(survey, box, home)
+      and has_no_close_namesake(survey, box, home)
+      and is_uncontested(survey, home, choices))
 
   var doubts = List<Doubt>()
   match survey.likeness(box, home) {
@@ -215,6 +222,10 @@ fn pairing_doubts(survey: Survey, box: Size, home: Size, choices: [List<Size>]) 
 
   gap = survey.gap(box, home) else panic("a box is only paired with a home that's within reach")
   if gap > survey.tolerance { doubts.push(:far(gap)) }
+
+  for other in 0..survey.homes.size {
+    if pairing.is_close_namesake(survey, box, home, other) { doubts.push(:namesake(other)) }
+  }
 
   for other, homes in choices {
     if homes.has(home) and survey.likeness(other, home).is_match { doubts.push(:contested(other)) }

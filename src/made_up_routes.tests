@@ -327,6 +327,6 @@ test "in a messy book, an unmarked stop is right unless its family is new" {
   }
 
   expect unmarked * 100 >= total * 60
-  expect wrong * 400 <= unmarked
+  expect wrong * 800 <= unmarked
   expect shown * 100 >= total * 98
 }

@@ -241,7 +241,7 @@ fn rivals(
   var found = List<Size>()
   for home in 0..survey.homes.size {
     // Only the carrier's word rules out a namesake. One of our own pairings might be wrong.
-    if home != best.home and not is_written[home] and is_close_namesake(survey, best, home) {
+    if not is_written[home] and is_close_namesake(survey, best.box, best.home, home) {
       found.push(home)
     }
   }
@@ -256,15 +256,15 @@ fn rivals(
   found
 }
 
-// Whether another home has the surname of the best one or of the box, and distance can't separate
-// the two. The roadside has no say, since either home's box may be across the road.
-pub fn is_close_namesake(survey: Survey, best: Candidate, other: Size) -> Bool {
-  gap = survey.gap(best.box, other) else return false
-  if gap > best.gap + survey.tolerance { return false }
+// Whether another home has the surname of this one or of the box, and distance can't separate the
+// two. The roadside has no say, since either home's box may be across the road.
+pub fn is_close_namesake(survey: Survey, box: Size, home: Size, other: Size) -> Bool {
+  other_gap = survey.gap(box, other) else return false
+  gap = survey.gap(box, home) else panic("a home is only considered for a box within its reach")
+  if other == home or other_gap > gap + survey.tolerance { return false }
 
   names = survey.homes[other].home.surnames
-  names.shares_one_with(survey.homes[best.home].home.surnames)
-    or survey.likeness(best.box, other).is_match
+  names.shares_one_with(survey.homes[home].home.surnames) or survey.likeness(box, other).is_match
 }
 
 spec fn are_close_namesakes(survey: Survey, best: Candidate, homes: [Size]) -> Bool {

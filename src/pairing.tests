@@ -99,7 +99,7 @@ test "namesakes around a corner are neighbors too" {
   expect numbers("0,Mill Rd,0,1\n1,Oak Rd,0,1\n2", ["1,1,Miller"], homes) == "-"
 }
 
-test "settling one of two namesakes settles the other" {
+test "settling one of two namesakes leaves the other for the next box" {
   expect numbers(one_way, ["1,1,Miller", "2,1,Miller,,1000 Mill Rd"], two_millers) == "1040 1000"
 }
 

@@ -47,7 +47,7 @@ fn remarks(survey: Survey, stops: [Stop], box: Size) -> List<Text> {
     found.push("no home is listed near mile {miles.rounded(place.mile)} of {road}")
   }
 
-  found + stop.doubts.map(doubt => explanation(survey, stop, doubt))
+  found + stop.doubts.map(doubt => explanation(survey, stops, stop, doubt))
 }
 
 // What's worth knowing about a pairing, without being a reason to doubt it.
@@ -77,12 +77,13 @@ fn home_with_name(survey: Survey, index: Size) -> Text {
   "{home.address.text} ({home.surnames.text})"
 }
 
-fn explanation(survey: Survey, stop: Stop, doubt: Doubt) -> Text {
+fn explanation(survey: Survey, stops: [Stop], stop: Stop, doubt: Doubt) -> Text {
   match doubt {
     :alike_surname => "the county writes {listed_surname(survey, stop)}"
     :different_surname => "the county lists {listed_surname(survey, stop)} here"
     :no_surname => "no surname to compare"
     :far(gap) => "{miles.rounded(gap)} mi from the box"
+    :namesake(home) => "could also be {choice(survey, stops, home)}"
     :contested(box) => "box {survey.boxes[box].mailbox.label} could also be this home's"
     :family_elsewhere(home, gap) =>
       "{home_with_name(survey, home)} has no box, and is {miles.rounded(gap)} mi away"

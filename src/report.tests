@@ -23,6 +23,12 @@ test "a home's two boxes name each other" {
     == ["same home as box 2", "across the road; same home as box 1"]
 }
 
+test "a box that's given the last of the namesakes names the others" {
+  homes = ["1000,Mill Rd,Lee", "1040,Mill Rd,Lee"]
+  expect notes(one_way, ["1,1,Lee,,1000 Mill Rd", "2,1,Lee"], homes)
+    == ["", "could also be 1000 Mill Rd (Lee), which has box 1"]
+}
+
 test "only homes that the route drives by are left over" {
   sample = survey_of(one_way, [], ["1000,Mill Rd,Lee", "2002,Mill Rd,Ng", "10,Oak Rd,Roy"])
   expect leftover_homes(sample, []) == "\nHomes on the route with no box:\n  1000 Mill Rd  Lee\n"
