@@ -84,6 +84,16 @@ test "a namesake counts even if it's misspelled, or just out of reach" {
   expect numbers(one_way, ["1,1,Miller"], ["710,Mill Rd,Miller", "1310,Mill Rd,Miller"]) == "-"
 }
 
+test "a namesake counts if the surname has two words, or is followed by a comma" {
+  expect numbers(one_way, ["1,1,Van Dyke"], ["1000,Mill Rd,Van Dyke Jr", "1040,Mill Rd,Van Dyke"])
+    == "-"
+  expect numbers(one_way, ["1,1,Lee"], [`1000,Mill Rd,"Lee,John"`, "1040,Mill Rd,Lee"]) == "-"
+}
+
+test "Miller and Miller Jr are namesakes to a box with no name" {
+  expect numbers(one_way, ["1,1,"], ["1000,Mill Rd,Miller", "1060,Mill Rd,Miller Jr"]) == "-"
+}
+
 test "Olsen and Olson are namesakes to a box whose surname is like both" {
   box = each("1,1,Olsen", "1,1,Olsan")
   expect numbers(one_way, [box], ["1000,Mill Rd,Olsen", "1100,Mill Rd,Olson"]) == "-"
