@@ -93,9 +93,9 @@ pub spec fn leaves_namesakes_open(survey: Survey, home_of: [Size?]) -> Bool {
   }
 }
 
-// Every other home with this one's surname, or with one that's the same as or like the box's, is
-// farther from the box by more than the tolerance, unless it's off the route or the carrier has
-// already given it a box.
+// Every other home whose surname is the same as or like this one's, or the box's, is farther from
+// the box by more than the tolerance, unless it's off the route or the carrier has already given it
+// a box.
 spec fn stands_apart(survey: Survey, box: Size, home: Size) -> Bool {
   box < survey.boxes.size
     and home < survey.homes.size
@@ -110,7 +110,7 @@ spec fn stands_apart(survey: Survey, box: Size, home: Size) -> Bool {
 }
 
 pub spec fn is_namesake(survey: Survey, box: Size, home: Size, other: Size) -> Bool {
-  survey.homes[other].home.surnames.shares_one_with(survey.homes[home].home.surnames)
+  survey.homes[other].home.surnames.likeness(survey.homes[home].home.surnames) is :same | :alike
     or survey.names_match(box, other)
 }
 

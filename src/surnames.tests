@@ -27,6 +27,17 @@ test "a name is alike a longer one that has it as a word" {
   expect compare("Van Dyke", "Van Horn") == :different
 }
 
+test "a surname is recognized in a longer name, whatever sets it off" {
+  surname = each("Ng", "Miller", "Van Dyke", "De La Cruz", "O'Brien", "St. John", "Smith-Jones")
+  mark = each(" ", "-", "–", ",", ", ", ".", ";", "+", " (", " & ", "/")
+  ahead = each("", "Mary{mark}", "Mary Ann{mark}")
+  behind = each("", "{mark}Jr", "{mark}Garcia Lopez")
+  expect compare(surname, "{ahead}{surname}{behind}").is_match
+  expect compare("{ahead}{surname}{behind}", letters_of(surname)).is_match
+}
+
+expect compare("Van Dyke", each("Van Der Dyke", "Van Dykstra Jr", "Ivan Dyke Jr")) == :different
+
 expect compare(each("", "?", " / "), each("", "?", "Miller")) == :unknown
 
 test "the order of two names doesn't matter" (first: Text, second: Text) {
