@@ -32,9 +32,10 @@ SPEC.md is a short brief. These are the readings that the program takes, for the
 - A home is considered for a box within the tolerance, or three times that if their surnames are the
   same or alike. Distance is along the route, so it goes around corners.
 - Surnames ignore case, accents, spaces and punctuation. They're alike if one is a word of the
-  other, or if they're one slip apart and the longer has five letters or more.
-- Neighbors whose surnames are both the same as or like a box's, such as Olsen and Olson, count as
-  sharing one.
+  other or several in a row, as in Van Dyke Jr, or if they're one slip apart and the longer has five
+  letters or more.
+- Neighbors whose surnames are alike, such as Olsen and Olson, count as sharing one. So do those
+  whose surnames are both the same as or like a box's.
 - Road names ignore case, accents and periods, and the common abbreviations such as Rd, Ln and N.
 - The better surname wins, then the shorter distance. A box across the road counts as half the
   tolerance farther, but only if the carrier also passes that home on her right.

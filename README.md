@@ -85,8 +85,8 @@ that for a home whose surname is the same or alike.
 
 **Choosing a home**
 - When the program chooses a home, every namesake is farther from the box by more than the
-  tolerance, apart from those off the route or already written in the book. A namesake has that
-  home's surname, or one that's the same as or like the box's.
+  tolerance, apart from those off the route or already written in the book. A namesake's surname is
+  the same as or like that home's, or the box's.
 - So a box is never given a neighbor's home while its own is within the tolerance, has a surname
   like its own, and isn't written beside another box.
 - The chosen home is within reach, and is a stranger's only if none in reach has a like surname.
@@ -102,7 +102,7 @@ that for a home whose surname is the same or alike.
 - A clear case is always paired, and is `matched` if its distance, reading and namesakes are as
   above. That's a box and a home in reach with the same surname, where the carrier has written
   neither, every unwritten namesake is farther as above, and no other box within four times the
-  tolerance of the home has a surname like its own or like that of a home that shares one with it.
+  tolerance of the home has a surname like its own, or like that of any home with a like surname.
 
 The proofs begin once a file has been split into rows, and end before the lines are laid out. These
 are only tested:

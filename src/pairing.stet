@@ -256,7 +256,7 @@ fn rivals(
   found
 }
 
-// Whether another home has the surname of this one or of the box, and distance can't separate the
+// Whether another home's surname matches this one's or the box's, and distance can't separate the
 // two. The roadside has no say, since either home's box may be across the road.
 pub fn is_close_namesake(survey: Survey, box: Size, home: Size, other: Size) -> Bool {
   other_gap = survey.gap(box, other) else return false
@@ -264,7 +264,7 @@ pub fn is_close_namesake(survey: Survey, box: Size, home: Size, other: Size) -> 
   if other == home or other_gap > gap + survey.tolerance { return false }
 
   names = survey.homes[other].home.surnames
-  names.shares_one_with(survey.homes[home].home.surnames) or survey.likeness(box, other).is_match
+  names.likeness(survey.homes[home].home.surnames).is_match or survey.likeness(box, other).is_match
 }
 
 spec fn are_close_namesakes(survey: Survey, best: Candidate, homes: [Size]) -> Bool {

@@ -8,26 +8,18 @@ data Surname { key: Text, word_keys: List<Text> }
 pub type Surnames { pub readonly text: Text, names: List<Surname> }
 
 const between_names = ascii_set("/&")
-const between_words = ascii_set(" -")
 
 // Reads one surname, none, or a household's, as in "Miller/Garcia".
 pub fn Surnames.new(text: Str) -> Surnames {
   folded = text_search.fold(text)
-  names = folded.split_in(between_names).map(name => Surname {
-    key: letters_of(name),
-    word_keys: name.split_in(between_words).map(letters_of),
-  })
-
+  names = folded.split_in(between_names).map(Surname.new)
   Surnames { text, names: names.filter(name => not name.key.is_empty()) }
 }
 
-fn letters_of(name: Str) -> Text {
-  var letters = ""
-  for char in name.chars {
-    if unicode.is_letter(char) or char.is_digit() { letters.push_char(char) }
-  }
-
-  letters
+fn Surname.new(name: Str) -> Surname {
+  words = unicode.split_where(name, char => not (unicode.is_letter(char) or char.is_digit()))
+  word_keys = words.filter(word => not word.is_empty()).map(word => Text(word))
+  Surname { key: word_keys.join(""), word_keys }
 }
 
 pub fn Surnames.shares_one_with(self, other: Surnames) -> Bool {
@@ -54,14 +46,28 @@ pub fn Surnames.likeness(self, other: Surnames) -> Likeness {
 // Short names that are a letter apart, such as Hall and Hill, are usually different families.
 const shortest_misspelled = 5
 
-// Whether one name is a word of the other, as Smith is of Smith-Jones, or is a slip away from it.
+// Whether one name is part of the other, or is a slip away from it.
 fn are_alike(first: Surname, second: Surname) -> Bool {
-  if first.word_keys.has(second.key) or second.word_keys.has(first.key) { return true }
+  if first.is_part_of(second) or second.is_part_of(first) { return true }
 
   first_letters = first.key.char_list()
   second_letters = second.key.char_list()
   max(first_letters.size, second_letters.size) >= shortest_misspelled
     and is_one_slip_apart(first_letters, second_letters)
+}
+
+// Whether some words in a row spell this name, as in Smith-Jones for Smith, or Van Dyke Jr for Van
+// Dyke.
+fn Surname.is_part_of(self, longer: Surname) -> Bool {
+  for start in 0..longer.word_keys.size {
+    var rest: Str = @key
+    for word in longer.word_keys[start..] {
+      rest = rest.strip_prefix(word) else break
+      if rest.is_empty() { return true }
+    }
+  }
+
+  false
 }
 
 // A slip is a letter that's changed, added or dropped, or two neighbors that are swapped.

@@ -33,7 +33,7 @@ test "a surname is recognized in a longer name, whatever sets it off" {
   ahead = each("", "Mary{mark}", "Mary Ann{mark}")
   behind = each("", "{mark}Jr", "{mark}Garcia Lopez")
   expect compare(surname, "{ahead}{surname}{behind}").is_match
-  expect compare("{ahead}{surname}{behind}", letters_of(surname)).is_match
+  expect compare("{ahead}{surname}{behind}", surname.replace(" ", "")).is_match
 }
 
 expect compare("Van Dyke", each("Van Der Dyke", "Van Dykstra Jr", "Ivan Dyke Jr")) == :different
