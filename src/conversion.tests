@@ -15,6 +15,14 @@ test "a stop is unmarked only with the same surname, within the tolerance" {
   expect doubts("1,1,Miller", "1000,Mill Rd,") == [:no_surname]
 }
 
+test "Miller & Sons isn't given Baker & Sons' address unmarked" {
+  expect stops(one_way, ["1,1,Miller & Sons"], ["1000,Mill Rd,Baker & Sons"])[0].status() == :check
+}
+
+test "the c of c/o isn't a surname that two families share" {
+  expect stops(one_way, ["1,1,c/o Lee"], ["1000,Mill Rd,c/o Ng"])[0].status() == :check
+}
+
 test "the carrier's word isn't doubted" {
   found = stops(one_way, ["1,9,Miller,,5 Oak Rd"], ["5,Oak Rd,Ng"])
   expect found[0].status() == :confirmed and found[0].home == 0 and found[0].doubts.is_empty()
