@@ -10,6 +10,26 @@ test "a household matches by any of its surnames" {
   expect compare("Miller/", "Lee/") == :different
 }
 
+test "two families aren't the same for being written in the same style" {
+  style = each(
+    "_ & Sons",
+    "_ & Co.",
+    "Mr & Mrs _",
+    "John & Mary _",
+    "J&M _",
+    "J/M _",
+    "c/o _",
+    "_ d/b/a Hill Farm",
+    "_ & Sons/_ Farms",
+    "_ Jr",
+    "Van _",
+  )
+  miller = style.replace("_", "Miller")
+  expect compare(miller, style.replace("_", each("Baker", "Ng", "De La Cruz"))) != :same
+  expect compare(miller, miller.upper_ascii()) == :same
+  expect compare(miller, "Miller").is_match
+}
+
 test "one slip of the pen leaves a name alike" {
   expect compare("Miller", each("Millar", "Miler", "Millers", "Mliler", "Mille", "Hiller"))
     == :alike
