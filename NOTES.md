@@ -34,6 +34,8 @@ SPEC.md is a short brief. These are the readings that the program takes, for the
 - Surnames ignore case, accents, spaces and punctuation. They're alike if one is a word of the
   other or several in a row, as in Van Dyke Jr, or if they're one slip apart and the longer has five
   letters or more.
+- Names that share only what's beside an `&`, or beside a `/` that follows a lone letter, are just
+  alike, since that may be no surname, as in Miller & Sons or c/o.
 - Neighbors whose surnames are alike, such as Olsen and Olson, count as sharing one. So do those
   whose surnames are both the same as or like a box's.
 - Road names ignore case, accents and periods, and the common abbreviations such as Rd, Ln and N.

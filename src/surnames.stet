@@ -5,7 +5,11 @@ import unicode
 // A key is in lower case with only its letters and digits, so O'Brien and OBrien have the same one.
 data Surname { key: Text, word_keys: List<Text> }
 
-pub type Surnames { pub readonly text: Text, names: List<Surname> }
+pub type Surnames {
+  pub readonly text: Text,
+  names: List<Surname>,   // whatever may be a surname, which is enough to be alike
+  sure_keys: List<Text>,  // what has to be shared to be the same
+}
 
 const between_names = ascii_set("/&")
 
@@ -13,7 +17,19 @@ const between_names = ascii_set("/&")
 pub fn Surnames.new(text: Str) -> Surnames {
   folded = text_search.fold(text)
   names = folded.split_in(between_names).map(Surname.new)
-  Surnames { text, names: names.filter(name => not name.key.is_empty()) }
+  Surnames {
+    text,
+    names: names.filter(name => not name.key.is_empty()),
+    sure_keys: household(folded).map(name => name.key).filter(key => not key.is_empty()),
+  }
+}
+
+// Only a slash surely stands between two surnames, since an & may be as in Miller & Sons. Even a
+// slash doesn't if it follows a lone letter, as in c/o.
+fn household(text: Str) -> List<Surname> {
+  names = text.split('/').map(Surname.new)
+  is_abbreviated = names[..names.size - 1].any(name => name.word_keys.last()?.size == 1)
+  if is_abbreviated { [Surname(text)] } else { names }
 }
 
 fn Surname.new(name: Str) -> Surname {
@@ -23,7 +39,7 @@ fn Surname.new(name: Str) -> Surname {
 }
 
 pub fn Surnames.shares_one_with(self, other: Surnames) -> Bool {
-  @names.any(mine => other.names.any(theirs => mine.key == theirs.key))
+  @sure_keys.any(key => other.sure_keys.has(key))
 }
 
 // The cases run from the best evidence to the worst.
@@ -37,8 +53,8 @@ pub table Likeness | is_match: Bool {
 pub fn Surnames.likeness(self, other: Surnames) -> Likeness {
   claim (result == :same) == @shares_one_with(other)
 
-  if @names.is_empty() or other.names.is_empty() { return :unknown }
   if @shares_one_with(other) { return :same }
+  if @names.is_empty() or other.names.is_empty() { return :unknown }
   is_alike = @names.any(mine => other.names.any(theirs => are_alike(mine, theirs)))
   if is_alike { :alike } else { :different }
 }

@@ -6,9 +6,15 @@ test "case, accents, spaces and punctuation don't matter" {
 }
 
 test "a household matches by any of its surnames" {
-  expect compare("Miller/Garcia", each("Miller", "Garcia", "Lee & Garcia")) == :same
+  expect compare("Miller/Garcia", each("Miller", "Garcia", "Lee/Garcia")) == :same
   expect compare("Miller/", "Lee/") == :different
 }
+
+test "what's beside an & may be a surname, so sharing it makes two names alike" {
+  expect compare("Lee & Garcia", each("Garcia", "Miller/Garcia", "Garcia & Ng")) == :alike
+}
+
+expect compare("O'Brien/Miller J", each("O'Brien", "Lee/O'Brien", "Miller J")) == :same
 
 test "two families aren't the same for being written in the same style" {
   style = each(
@@ -19,6 +25,8 @@ test "two families aren't the same for being written in the same style" {
     "J&M _",
     "J/M _",
     "c/o _",
+    "_ c/o Hill",
+    "w/ _",
     "_ d/b/a Hill Farm",
     "_ & Sons/_ Farms",
     "_ Jr",
