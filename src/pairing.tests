@@ -104,6 +104,11 @@ test "the right spelling doesn't take a box past a misspelled home that's nearer
   expect numbers(one_way, ["1,1,Olsen"], ["1000,Mill Rd,Olson", "1250,Mill Rd,Olsen"]) == "-"
 }
 
+test "a namesake counts if the county puts periods in the road's initials" {
+  homes = ["1000,U.S. 12,Miller", "1040,US 12,Miller"]
+  expect numbers("0,US 12,0,2\n2", ["1,1,Miller"], homes) == "-"
+}
+
 test "namesakes around a corner are neighbors too" {
   homes = ["960,Mill Rd,Miller", "40,Oak Rd,Miller"]
   expect numbers("0,Mill Rd,0,1\n1,Oak Rd,0,1\n2", ["1,1,Miller"], homes) == "-"
