@@ -31,3 +31,15 @@ expect road_key("Cañon Rd") == "canon rd"
 
 expect road_key("Avenue County Court Drive Highway Lane Street Trail South East West")
   == "ave co ct dr hwy ln st trl s e w"
+
+// Each _ is where an abbreviation ends and another word begins, and each ~ is between initials.
+test "a road is the same however its abbreviations are punctuated" {
+  road = each("U~S_12", "C~R_4", "N~W_Mill Rd", "St_Mary Rd_S~E", "Old U~S_Hwy_6", "J~F~K_Dr")
+  punctuated = road.replace("~", each("", ".", ". ", " ")).replace("_", each(" ", ".", ". "))
+  expect road_key(punctuated + each("", ".")) == road_key(road.replace("~", "").replace("_", " "))
+}
+
+test "a space still tells two roads apart" {
+  (first, second) = each(("S Park Rd", "Spark Rd"), ("Rd 1.2", "Rd 12"), ("Ave A 1", "Ave A1"))
+  expect road_key(first) != road_key(second)
+}
