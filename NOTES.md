@@ -39,6 +39,8 @@ SPEC.md is a short brief. These are the readings that the program takes, for the
 - Neighbors whose surnames are alike, such as Olsen and Olson, count as sharing one. So do those
   whose surnames are both the same as or like a box's.
 - Road names ignore case, accents and periods, and the common abbreviations such as Rd, Ln and N.
+  Initials run together, so U.S. 12 is US 12. A road that's named for a letter can't be told from a
+  direction, so E Street is taken for East Street, and Road E East for Road EE.
 - The better surname wins, then the shorter distance. A box across the road counts as half the
   tolerance farther, but only if the carrier also passes that home on her right.
 - A box with no matching surname nearby gets the nearest free home as a guess, unless another is

@@ -5,7 +5,18 @@ import unicode
 // Ignores case, accents, periods, extra spaces and the usual abbreviations.
 pub fn road_key(road: Str) -> Text {
   folded = text_search.fold(road).replace(".", " ")
-  unicode.words(folded).map(word => Text(abbreviated(word))).join(" ")
+  var key = "", follows_initial = false
+  for written in unicode.words(folded) {
+    word = abbreviated(written)
+
+    // Initials run together, so that U.S. is US.
+    is_initial = word.size == 1 and word[0].is_letter()
+    if not key.is_empty() and not (follows_initial and is_initial) { key.push(' ') }
+    key.add(word)
+    follows_initial = is_initial
+  }
+
+  key
 }
 
 table abbreviated(word: Str) -> Str {
@@ -29,8 +40,8 @@ expect road_key(each("North Mill Road", " n.  MILL rd.", "N.Mill Rd")) == "n mil
 expect road_key("Mill Rd") != road_key("Mill Ln")
 expect road_key("Cañon Rd") == "canon rd"
 
-expect road_key("Avenue County Court Drive Highway Lane Street Trail South East West")
-  == "ave co ct dr hwy ln st trl s e w"
+expect road_key("South Avenue County Court East Drive Highway Lane Street Trail West")
+  == "s ave co ct e dr hwy ln st trl w"
 
 // Each _ is where an abbreviation ends and another word begins, and each ~ is between initials.
 test "a road is the same however its abbreviations are punctuated" {
