@@ -26,3 +26,5 @@ test "what isn't an address is refused" {
     message: "lane_end should be like 1200 Mill Rd",
   }
 }
+
+expect read_rows("120 2,Mill Rd,Lee") fails Mistake { line: 2, .. }
