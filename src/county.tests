@@ -28,3 +28,13 @@ test "what isn't an address is refused" {
 }
 
 expect read_rows("120 2,Mill Rd,Lee") fails Mistake { line: 2, .. }
+
+test "a home that's accepted has the number that the county wrote, and its road" {
+  pieces = ["", " ", "0", "2", "B", "-", "#", ".", "/"]
+  after = pieces[each(0..9)] + pieces[each(0..9)] + pieces[each(0..9)]
+  written = "120{after}"
+  listed = read_rows("{written},Mill Rd,Lee") catch _ { return }
+  found = listed.homes[0].address
+  expect found.number == written[..written.skip(0, ascii_set("0123456789"))].to_int()
+  expect found.road_key == "mill rd"
+}
