@@ -55,6 +55,8 @@ SPEC.md is a short brief. These are the readings that the program takes, for the
 - A written address is never marked, however far it is from the box. One that the county doesn't
   list is refused, and so is a county list that has an address twice.
 - A home with a `lane_end` is looked for only there, even if the route drives its lane.
+- A house number may have letters after it, as in 12A or 12 A. One with a fraction or a unit number
+  after it is refused.
 - The same box number may appear twice in the book, and counts as two boxes.
 - Miles have at most three decimal places and six whole digits, and house numbers have at most six
   digits. An odometer that rolls over has to be written as if it hadn't.

@@ -43,9 +43,7 @@ pub fn read(text: Str) -> County {
 }
 
 fn read_home(row: Row) -> Home {
-  // With its space, "12 A" would be read as number 12 on a road whose name starts with A.
-  number = row.text("number").replace(" ", "")
-  home_address = address.parse("{number} {row.text("road")}")
+  home_address = parse_address(row.text("number"), row.text("road"))
     else fail row.mistake("number and road should be like 1200 or 1200A, and Mill Rd")
 
   Home {
@@ -53,4 +51,12 @@ fn read_home(row: Row) -> Home {
     surnames: Surnames(row.get("surname") else ""),
     lane_end: row.address("lane_end"),
   }
+}
+
+// With its space, "12 A" would be read as number 12 on a road whose name starts with A. Without it,
+// "12 3" would be read as 123.
+fn parse_address(number: Str, road: Str) -> Address? {
+  (_, suffix) = number.cut(' ')
+  if (suffix else "").bytes.any(byte => byte.is_digit()) { return none }
+  address.parse("{number.replace(" ", "")} {road}")
 }
