@@ -38,3 +38,8 @@ test "a file can't send control characters to the terminal" {
   sample = survey_of(one_way, ["\u{1b}1,1,\u{1b}Lee"], ["100,Mill Rd,\u{1b}Lee"])
   expect not page(sample, conversion.convert(sample)).contains("\u{1b}")
 }
+
+test "a file can't send control characters to the terminal in the CSV, either" {
+  sample = survey_of(one_way, ["\u{1b}1,1,\u{1b}Lee"], ["1000,Mill Rd,\u{1b}Ng"])
+  expect not spreadsheet(sample, conversion.convert(sample)).contains("\u{1b}")
+}
