@@ -57,6 +57,7 @@ SPEC.md is a short brief. These are the readings that the program takes, for the
 - A home with a `lane_end` is looked for only there, even if the route drives its lane.
 - A house number may have letters after it, as in 12A or 12 A. One with a fraction or a unit number
   after it is refused.
+- A control character in a file is printed as �, in the table and in the CSV.
 - The same box number may appear twice in the book, and counts as two boxes.
 - Miles have at most three decimal places and six whole digits, and house numbers have at most six
   digits. An odometer that rolls over has to be written as if it hadn't.

@@ -1,5 +1,6 @@
 // Puts the conversion list into words.
 import csv
+import printf
 import unicode
 import ./conversion { Doubt, Status, Stop }
 import ./miles
@@ -103,7 +104,8 @@ pub fn spreadsheet(survey: Survey, stops: [Stop]) -> Text {
   var writer = csv.Writer.for_people(',', [:words], line_ending: :lf)
   writer.write_row(["box", "surname", "new_address", "status", "note"])
   for line in lines(survey, stops) {
-    writer.write_row([line.box, line.surname, line.address, line.status.name, line.note])
+    cells: [Str] = [line.box, line.surname, line.address, line.status.name, line.note]
+    writer.write_row(cells.map(printf.replace_control_chars))
   }
 
   writer.take_text()
