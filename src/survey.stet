@@ -9,7 +9,9 @@ import ./surnames { Likeness }
 // The place is none if the box's reading isn't on the route.
 pub data PlacedBox { mailbox: Mailbox, place: Place? }
 
-pub data PlacedHome { home: Home, passes: List<Pass> }
+// Each box looks at the passes of every home in the county, so the rest of a home is kept out of
+// the way, behind a pointer.
+pub data PlacedHome { home: Frozen<Home>, passes: List<Pass> }
 
 // How far a corrected reading may be from the truth.
 pub type Tolerance = Reading where it > 0
@@ -49,7 +51,7 @@ pub fn Survey.new(
 
   placed_boxes = boxes.map(mailbox => PlacedBox { mailbox, place: driven.locate(mailbox.odometer) })
   placed_homes = homes.map(home => {
-    PlacedHome { home, passes: driven.passes(numbering.spot(home.entrance())) }
+    PlacedHome { home: Frozen.of(home), passes: driven.passes(numbering.spot(home.entrance())) }
   })
 
   Survey { route: driven, boxes: placed_boxes, homes: placed_homes, tolerance }
