@@ -14,7 +14,21 @@ SPEC.md is a short brief. These are the readings that the program takes, for the
 - **How does the county number its homes?** 1,000 numbers to the mile from the start of each road,
   with odd numbers on the left as the numbers rise. Both can be set, but only for the whole county.
 - **Who knows where a turn or a lane is?** The list of turns has to give the county's mile at each
-  end of a leg, and the county's list has to say where a home's lane meets the road.
+  end of a leg, and the county's list has to say where a home's lane meets the road. Nothing checks
+  that the legs join up, so a jump from mile 1 to mile 5 of one road is taken for a corner.
+- **What if the route drives a lane whose homes have a `lane_end`?** They're looked for only at the
+  lane's end. So a box up the lane is unmatched, or goes unmarked to a namesake there who has no
+  `lane_end`. Looking in both places would mend that, but would mark more stops on such lanes.
+- **How far does a bad reading cast doubt?** Only on the two boxes between which the readings run
+  backward. If several in a row are wrong, as in a cluster, the others can go unmarked to a namesake
+  at the wrong mile. Marking every box that's out of order with any other would mend that, but one
+  slip of the pen could then mark most of the route.
+- **May the surname column hold more than surnames?** It's taken to hold just those. Unknown or N/A
+  on both a box and a home is a match, so it should be left blank. J. Miller and John Miller, or
+  Miller Jr and Miller III, are namesakes only to a box that's like both, such as Miller. Telling a
+  surname from the rest would take a list of such words, or another column.
+- **Will the CSV be opened in Excel?** It has no byte-order mark, which suits other programs, but
+  Excel then garbles a name such as Muñoz unless the file is imported as UTF-8.
 
 ## Rules that must always hold
 1. Every box in my book is on the list once, in the order that I deliver it.
@@ -54,7 +68,6 @@ SPEC.md is a short brief. These are the readings that the program takes, for the
   neighbor's, or is on a leg whose two lengths differ by more than a tenth plus 0.2 mile.
 - A written address is never marked, however far it is from the box. One that the county doesn't
   list is refused, and so is a county list that has an address twice.
-- A home with a `lane_end` is looked for only there, even if the route drives its lane.
 - A house number may have letters after it, as in 12A or 12 A. One with a fraction or a unit number
   after it is refused.
 - A control character in a file is printed as �, in the table and in the CSV.

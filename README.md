@@ -38,11 +38,13 @@ The odometer ran 5.90 mi over 5.40 mi of county road.
 | unmatched | No home is near the box. |
 
 To settle a stop, write its address in the book's `address` column and run the command again. That
-often narrows a neighbor's choices too. If a home really has two boxes, write its address beside both.
+often narrows a neighbor's choices too. If a home really has two boxes, write its address beside
+both.
 
 ## The three files
-Each is CSV in UTF-8, with a row of headings. Other columns are ignored. Take the turns' and the
-book's odometer readings on the same drive.
+Each is CSV in UTF-8, with a row of headings, no two the same. Other columns are ignored, so check
+the spelling of the optional ones. Take the turns' and the book's odometer readings on the same
+drive.
 
 **Turns** has a row for the start and for each turn, including where she turns around. It gives the
 `odometer` there, the `road` that she takes, and the county's miles along that road that she drives
@@ -64,7 +66,8 @@ that stands on her left, and `address`.
 | `--csv` | | Prints only the list, as CSV. |
 
 It exits with 0 when it prints a list, even one with marks, 1 for a mistake in a file, 2 for a wrong
-option or a file that can't be read, and 3 if the output couldn't be written.
+option or a file that can't be read, and 3 if the output couldn't be written. A closed pipe, as with
+`| head`, ends it quietly with 141.
 
 ## What's proved, and what's only tested
 These are proved for every run that prints a list. A box's *reach* is the tolerance, or three times
@@ -95,14 +98,14 @@ that for a home whose surname is the same or alike.
 - A `matched` stop shares a surname with its home, and is within the tolerance of it. Its reading is
   on the route, in order with its neighbors', and on a leg whose length drift can explain.
 - Every namesake on the route is farther from a `matched` box by more than the tolerance, even one
-  that's written in the book. So a box never goes elsewhere unmarked while a home with a surname like
-  its own is within the tolerance.
+  that's written in the book. So a box never goes elsewhere unmarked while a home with a surname
+  like its own is within the tolerance.
 - A box that's left open is offered every home in reach with a surname like its own, and none of
   those is `matched` with another box.
 - A clear case is always paired, and is `matched` if its distance, reading and namesakes are as
   above. That's a box and a home in reach with the same surname, where the carrier has written
   neither, every unwritten namesake is farther as above, and no other box within four times the
-  tolerance of the home has a surname like its own, or like that of any home with a like surname.
+  tolerance of the home has a surname like the home's, or like any other home's that's like it.
 
 The proofs begin once a file has been split into rows, and end before the lines are laid out. These
 are only tested:
