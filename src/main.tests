@@ -143,3 +143,53 @@ test "a damaged file is refused, or else every box is listed" (position: u16, ne
   printed = report.page(laid_out, conversion.convert(laid_out)).lines().map(line => Text(line))
   expect printed.find("") == boxes.size + 1
 }
+
+// Runs the command with --csv on three files, each given as its lines.
+fn run_on(route: [Str], boxes: [Str], homes: [Str]) -> CommandResult {
+  write_file("turns", "odometer,road,from,to\n{route.join("\n")}\n")
+  write_file("book", "box,odometer,surname\n{boxes.join("\n")}\n")
+  write_file("county", "{homes.join("\n")}\n")
+  run_command("turns book county --csv")
+}
+
+fn csv_of(lines: [Str]) -> CommandResult {
+  CommandResult { stdout: "box,surname,new_address,status,note\n{lines.join("\n")}\n" }
+}
+
+const up_fox_lane: [Str] = [
+  "0,Mill Rd,0,1",
+  "1,Fox Ln,0,0.6",
+  "1.6,Fox Ln,0.6,0",
+  "2.2,Mill Rd,1,2",
+  "3.2",
+]
+
+test "on a lane that she drives, a box may stand at its home or at the lane's end" with scenarios {
+  boxes = ["1,1.0,Okafor", "2,1.3,Diaz", "3,1.5,Reed", "4,1.6,Tran"]
+  homes = [
+    "number,road,surname,lane_end",
+    "150,Fox Ln,Okafor,1000 Mill Rd",
+    "300,Fox Ln,Diaz,1000 Mill Rd",
+    "500,Fox Ln,Reed,1000 Mill Rd",
+    "560,Fox Ln,Reed",
+    "600,Fox Ln,Tran,1000 Mill Rd",
+  ]
+  with_example(() => {
+    expect run_on(up_fox_lane, boxes, homes) == csv_of([
+      "1,Okafor,150 Fox Ln,matched,up the lane at 1000 Mill Rd",
+      "2,Diaz,300 Fox Ln,matched,",
+      "3,Reed,,settle,could be 500 Fox Ln (Reed) or 560 Fox Ln (Reed)",
+      "4,Tran,600 Fox Ln,matched,",
+    ])
+  })
+}
+
+test "a home with a box at each of its two places is given only one" with scenarios {
+  homes = ["number,road,surname,lane_end", "600,Fox Ln,Tran,1000 Mill Rd"]
+  with_example(() => {
+    expect run_on(up_fox_lane, ["1,1.0,Tran", "2,1.6,Tran"], homes) == csv_of([
+      `"1","Tran","600 Fox Ln","check","up the lane at 1000 Mill Rd; box 2 could also be this home's"`,
+      `2,Tran,,settle,"could be 600 Fox Ln (Tran), which has box 1"`,
+    ])
+  })
+}
