@@ -307,6 +307,31 @@ test "an unmarked stop is right, most are unmarked, and the rest nearly always s
   expect shown * 100 >= total * 98
 }
 
+// Gives a third of the roadside homes a lane's end somewhere on the route. Their boxes stay at
+// their own addresses, as on a lane that she drives.
+fn MadeUp.add_lane_ends(edit self, seed: Int) {
+  var rng = random.new(seed)
+  entrances = @homes.map(home => home.entrance)
+  for edit home in @homes {
+    end = entrances[rng.below(entrances.size)]
+    if home.lane_end.is_empty() and rng.below(3) == 0 {
+      home.lane_end = "{end.number} Road {end.road}"
+    }
+  }
+}
+
+test "a box at its own home goes nowhere else unmarked, though the home has a lane's end" (
+  seed: Int,
+) {
+  var made = make_up(seed, is_fine: true)
+  made.add_lane_ends(seed)
+  stops = conversion.convert(made.laid_out())
+  for index, stop in stops {
+    if stop.status() == :matched { expect stop.home == made.boxes[index].home }
+    if stop.home is some(home) { expect stops.count(other => other.home == home) == 1 }
+  }
+}
+
 // No program could tell a newcomer who has a neighbor's surname from that neighbor.
 test "in a messy book, an unmarked stop is right unless its family is new" {
   var total = 0, unmarked = 0, wrong = 0, shown = 0

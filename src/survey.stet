@@ -49,12 +49,31 @@ pub fn Survey.new(
     placed.passes == driven.passes(numbering.spot(placed.home.lane_end else placed.home.address))
   }
 
+  // A box that stands at a home is found to be there, whatever else the county says of the home.
+  claim every box in 0..boxes.size {
+    every index, home in homes {
+      result.finds_at(box, index, numbering.spot(home.address))
+        and if home.lane_end is some(lane_end) {
+          result.finds_at(box, index, numbering.spot(lane_end))
+        }
+    }
+  }
+
   placed_boxes = boxes.map(mailbox => PlacedBox { mailbox, place: driven.locate(mailbox.odometer) })
   placed_homes = homes.map(home => {
     PlacedHome { home: Frozen.of(home), passes: driven.passes(numbering.spot(home.entrance())) }
   })
 
   Survey { route: driven, boxes: placed_boxes, homes: placed_homes, tolerance }
+}
+
+// A box on the spot's road is never taken to be farther from the home than the county's miles put
+// it from the spot.
+spec fn Survey.finds_at(self, box: Size, home: Size, spot: Spot) -> Bool {
+  if @boxes.get(box)?.place is some(place)
+      and @route.legs.get(place.leg)?.road_key == spot.road_key {
+    @is_within(box, home, miles.between(place.mile, spot.mile))
+  }
 }
 
 // The distance by road from a box to the nearest pass of a home. It's none if either is off the
