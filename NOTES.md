@@ -16,9 +16,6 @@ SPEC.md is a short brief. These are the readings that the program takes, for the
 - **Who knows where a turn or a lane is?** The list of turns has to give the county's mile at each
   end of a leg, and the county's list has to say where a home's lane meets the road. Nothing checks
   that the legs join up, so a jump from mile 1 to mile 5 of one road is taken for a corner.
-- **What if the route drives a lane whose homes have a `lane_end`?** They're looked for only at the
-  lane's end. So a box up the lane is unmatched, or goes unmarked to a namesake there who has no
-  `lane_end`. Looking in both places would mend that, but would mark more stops on such lanes.
 - **How far does a bad reading cast doubt?** Only on the two boxes between which the readings run
   backward. If several in a row are wrong, as in a cluster, the others can go unmarked to a namesake
   at the wrong mile. Marking every box that's out of order with any other would mend that, but one
@@ -32,7 +29,8 @@ SPEC.md is a short brief. These are the readings that the program takes, for the
 
 ## Rules that must always hold
 1. Every box in my book is on the list once, in the order that I deliver it.
-2. No home gets two boxes, unless I wrote its address beside both.
+2. No home gets two boxes unless I wrote its address beside both, even when it's looked for in two
+   places.
 3. The program never chooses between neighbors who share a surname when distance can't tell them
    apart. It leaves them to me. Once I've written all but one, it suggests that one, with a mark.
 4. An address that I wrote beside a box is the one that it gets.
@@ -45,6 +43,9 @@ SPEC.md is a short brief. These are the readings that the program takes, for the
 ## Other rules
 - A home is considered for a box within the tolerance, or three times that if their surnames are the
   same or alike. Distance is along the route, so it goes around corners.
+- A home with a `lane_end` has the distance and the roadside of whichever of its two places is nearer
+  to the box, or of the lane's end in a tie. The note says "up the lane at" only when that place is
+  the lane's end, or neither can be measured.
 - Surnames ignore case, accents, spaces and punctuation. They're alike if one is a word of the
   other or several in a row, as in Van Dyke Jr, or if they're one slip apart and the longer has five
   letters or more.

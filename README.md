@@ -55,7 +55,8 @@ blank, or `Miller/Garcia` for a household with two. It may also have `side`, whi
 that stands on her left, and `address`.
 
 **The county's list** has a row for each home: `number`, `road` and `surname`. It may also have
-`lane_end`, for a home whose box stands where its lane meets the route, as in `1360 Mill Road`.
+`lane_end`, for a home whose box may stand where its lane meets the route, as in `1360 Mill Road`.
+Such a home is looked for both there and at its own address.
 
 ## Options
 | Option | Default | |
@@ -82,9 +83,11 @@ that for a home whose surname is the same or alike.
 **Distance**
 - A corrected reading stays between its two turns, and no other leg's readings move it. Drift at a
   steady rate is undone exactly, if the readings are exact.
-- A home is at the mile and on the side that its number gives, or that of its lane's end.
+- A home is looked for at the mile and on the side that its number gives, at those of its lane's end
+  if it has one, and nowhere else.
 - Boxes and homes are measured on one scale, the county's miles along the route, to the nearest pass
-  of the home. On one road, they're never taken to be farther apart than their miles are.
+  of either place. A box on the road of either is never taken to be farther from the home than their
+  miles are apart.
 
 **Choosing a home**
 - When the program chooses a home, every namesake is farther from the box by more than the
@@ -113,6 +116,7 @@ are only tested:
   reading, surname and side
 - deciding that two spellings are the same surname, like surnames, or one road or address
 - what's chosen outside the clear cases, such as guesses, ties and the weight of the roadside
+- which of a home's two places gives its roadside
 - the rest of an open box's choices, the notes, and the table or CSV with its `?` marks
 
 No proof can say that a pairing is right, so that's tested on made-up routes. They have drift, lanes,

@@ -9,9 +9,6 @@ pub data Home {
   lane_end: Address?,  // where the home's lane meets the road, if it has one
 }
 
-// The boxes of the homes up a lane stand together at its end.
-pub fn Home.entrance(self) -> read Address { @lane_end else @address }
-
 pub type County { pub readonly homes: List<Home>, index_by_key: Map<Text, Size> }
   // Each address leads to its own home, so no two homes have one address.
   claim every index, home in @homes { @index_by_key.get(home.address.key()) == index }

@@ -2,10 +2,10 @@ import ./sheet { Mistake }
 
 fn read_rows(rows: Str) -> County { read("number,road,surname,lane_end\n{rows}") }
 
-test "a home up a lane is reached at the lane's end" {
+test "a home up a lane has an address and a lane's end" {
   homes = read_rows("12 A,Mill Rd,Lee\n300,Fox Ln,,1250 Mill Rd\n").homes
   expect homes.map(home => home.address.text) == ["12A Mill Rd", "300 Fox Ln"]
-  expect homes.map(home => home.entrance().text) == ["12A Mill Rd", "1250 Mill Rd"]
+  expect homes.map(home => home.lane_end?.text else "-") == ["-", "1250 Mill Rd"]
 }
 
 test "an address may be listed only once, however it's spelled" {

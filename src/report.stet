@@ -54,7 +54,7 @@ fn remarks(survey: Survey, stops: [Stop], box: Size) -> List<Text> {
 // What's worth knowing about a pairing, without being a reason to doubt it.
 fn directions(survey: Survey, stops: [Stop], box: Size, home: Size) -> List<Text> {
   var found = List<Text>()
-  if survey.homes[home].home.lane_end is some(lane_end) {
+  if survey.homes[home].home.lane_end is some(lane_end) and survey.is_at_lane_end(box, home) {
     found.push("up the lane at {lane_end.text}")
   }
 

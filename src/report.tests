@@ -29,6 +29,23 @@ test "a box that's given the last of the namesakes names the others" {
     == ["", "could also be 1000 Mill Rd (Lee), which has box 1"]
 }
 
+test "a written home is up the lane unless its own address is measured, and is the nearer" {
+  (box, home, note) = each(
+    ("1,1,Lee,,900 Fox Ln", "900,Fox Ln,Lee,1000 Mill Rd", "up the lane at 1000 Mill Rd"),
+    ("1,2,Lee,,900 Fox Ln", "900,Fox Ln,Lee,1000 Mill Rd", ""),
+    ("1,1,Lee,,900 Fox Ln", "900,Fox Ln,Lee,10 Oak Rd", ""),
+    ("1,9,Lee,,900 Fox Ln", "900,Fox Ln,Lee,1000 Mill Rd", "up the lane at 1000 Mill Rd"),
+    ("1,1,Lee,,900 Elm Ln", "900,Elm Ln,Lee,10 Oak Rd", "up the lane at 10 Oak Rd"),
+  )
+  expect notes("0,Mill Rd,0,1\n1,Fox Ln,0,1\n2", [box], [home]) == [note]
+}
+
+test "a home is left over if the route drives by either of its places" {
+  sample = survey_of(one_way, [], ["10,Mill Rd,Lee,10 Oak Rd", "20,Fox Ln,Ng,20 Mill Rd"])
+  expect leftover_homes(sample, [])
+    == "\nHomes on the route with no box:\n  10 Mill Rd  Lee\n  20 Fox Ln   Ng\n"
+}
+
 test "only homes that the route drives by are left over" {
   sample = survey_of(one_way, [], ["1000,Mill Rd,Lee", "2002,Mill Rd,Ng", "10,Oak Rd,Roy"])
   expect leftover_homes(sample, []) == "\nHomes on the route with no box:\n  1000 Mill Rd  Lee\n"

@@ -1,5 +1,5 @@
 // The boxes and the homes laid out along the route, and which homes each box could belong to.
-import ./address { Numbering, Spot }
+import ./address { Address, Numbering }
 import ./book { Mailbox }
 import ./county { Home }
 import ./miles { Miles, Reading }
@@ -11,7 +11,11 @@ pub data PlacedBox { mailbox: Mailbox, place: Place? }
 
 // Each box looks at the passes of every home in the county, so the rest of a home is kept out of
 // the way, behind a pointer.
-pub data PlacedHome { home: Frozen<Home>, passes: List<Pass> }
+pub data PlacedHome {
+  home: Frozen<Home>,
+  passes: List<Pass>,    // those of its lane's end, if it has one, and then those of its address
+  lane_end_count: Size,  // how many of them are the lane's end's
+} where lane_end_count <= passes.size
 
 // How far a corrected reading may be from the truth.
 pub type Tolerance = Reading where it > 0
@@ -44,37 +48,32 @@ pub fn Survey.new(
 
   claim every index, placed in result.homes { placed.home == homes[index] }
 
-  // A home up a lane is looked for at the lane's end, and any other at its own address.
+  // A home is looked for at its own address, at its lane's end if it has one, and nowhere else.
   claim every placed in result.homes {
-    placed.passes == driven.passes(numbering.spot(placed.home.lane_end else placed.home.address))
-  }
-
-  // A box that stands at a home is found to be there, whatever else the county says of the home.
-  claim every box in 0..boxes.size {
-    every index, home in homes {
-      result.finds_at(box, index, numbering.spot(home.address))
-        and if home.lane_end is some(lane_end) {
-          result.finds_at(box, index, numbering.spot(lane_end))
-        }
-    }
+    placed.at_address() == driven.passes(numbering.spot(placed.home.address))
+      and if placed.home.lane_end is some(lane_end) {
+        placed.at_lane_end() == driven.passes(numbering.spot(lane_end))
+      } else {
+        placed.at_lane_end().is_empty()
+      }
   }
 
   placed_boxes = boxes.map(mailbox => PlacedBox { mailbox, place: driven.locate(mailbox.odometer) })
-  placed_homes = homes.map(home => {
-    PlacedHome { home: Frozen.of(home), passes: driven.passes(numbering.spot(home.entrance())) }
-  })
-
+  placed_homes = homes.map(home => PlacedHome(home, driven, numbering))
   Survey { route: driven, boxes: placed_boxes, homes: placed_homes, tolerance }
 }
 
-// A box on the spot's road is never taken to be farther from the home than the county's miles put
-// it from the spot.
-spec fn Survey.finds_at(self, box: Size, home: Size, spot: Spot) -> Bool {
-  if @boxes.get(box)?.place is some(place)
-      and @route.legs.get(place.leg)?.road_key == spot.road_key {
-    @is_within(box, home, miles.between(place.mile, spot.mile))
-  }
+fn PlacedHome.new(home: Home, driven: Route, numbering: Numbering) -> PlacedHome {
+  var passes = List<Pass>()
+  if home.lane_end is some(lane_end) { passes = driven.passes(numbering.spot(lane_end)) }
+  lane_end_count = passes.size
+  passes.append(driven.passes(numbering.spot(home.address)))
+  PlacedHome { home: Frozen.of(home), passes, lane_end_count }
 }
+
+fn PlacedHome.at_lane_end(self) -> [Pass] { @passes[..@lane_end_count] }
+
+fn PlacedHome.at_address(self) -> [Pass] { @passes[@lane_end_count..] }
 
 // The distance by road from a box to the nearest pass of a home. It's none if either is off the
 // route.
@@ -91,19 +90,27 @@ pub fn Survey.gap(self, box: Size, home: Size) -> Miles? {
   nearest.gap(place.position)
 }
 
-// A box is never taken to be farther from a home on its road than the county's miles put it. With
-// `Leg.corrected`, a box that stands at its home is no distance from it, whatever the steady drift.
-pub proof fn gap_is_at_most_the_miles_between(survey: Survey, box: Size, home: Size, spot: Spot) {
-  require box < survey.boxes.size and home < survey.homes.size
+// A box is never taken to be farther from a home than the county's miles put it from the home's
+// address or its lane's end, whichever is on its road. With `Leg.corrected`, a box that stands at
+// either is no distance from the home, whatever the steady drift.
+pub proof fn gap_is_at_most_the_miles_between(
+  driven: Route,
+  boxes: [Mailbox],
+  homes: [Home],
+  numbering: Numbering,
+  tolerance: Tolerance,
+  box: Size,
+  home: Size,
+  entrance: Address,
+) {
+  require box < boxes.size and home < homes.size
+  require entrance == homes[home].address or entrance == homes[home].lane_end
 
-  // This is how `Survey.new` lays them out.
-  require survey.boxes[box].place == survey.route.locate(survey.boxes[box].mailbox.odometer)
-  require survey.homes[home].passes == survey.route.passes(spot)
-
-  claim if survey.gap(box, home) returns found
-      and survey.boxes[box].place is some(place)
-      and survey.route.legs[place.leg].road_key == spot.road_key {
-    found is some(gap) and 0 <= gap <= miles.between(place.mile, spot.mile)
+  claim if Survey(driven, boxes, homes, numbering, tolerance) returns survey
+      and survey.gap(box, home) returns found
+      and driven.locate(boxes[box].odometer) is some(place)
+      and driven.legs[place.leg].road_key == entrance.road_key {
+    found is some(gap) and 0 <= gap <= miles.between(place.mile, numbering.spot(entrance).mile)
   }
 }
 
@@ -111,12 +118,25 @@ pub fn Survey.likeness(self, box: Size, home: Size) -> Likeness {
   @boxes[box].mailbox.surnames.likeness(@homes[home].home.surnames)
 }
 
+// Whether a box is measured to the end of a home's lane. It's measured to the home's own address
+// only if that's nearer.
+pub fn Survey.is_at_lane_end(self, box: Size, home: Size) -> Bool {
+  place = @boxes[box].place else return true
+  gap = @gap(box, home) else return true
+  @homes[home].at_lane_end().any(pass => pass.gap(place.position) == gap)
+}
+
+// The passes of whichever of a home's two places the box is measured to.
+fn Survey.nearer_passes(self, box: Size, home: Size) -> [Pass] {
+  if @is_at_lane_end(box, home) { @homes[home].at_lane_end() } else { @homes[home].at_address() }
+}
+
 // At a turnaround both passes are nearest, and a box there isn't across from either side.
 pub fn Survey.is_across(self, box: Size, home: Size) -> Bool {
   place = @boxes[box].place else return false
   gap = @gap(box, home) else return false
   side = @boxes[box].mailbox.side
-  not @homes[home].passes.any(pass => pass.side == side and pass.gap(place.position) == gap)
+  not @nearer_passes(box, home).any(pass => pass.side == side and pass.gap(place.position) == gap)
 }
 
 // A home that's near enough to a box to be its own.
@@ -169,7 +189,7 @@ pub fn Survey.candidates(self, box: Size) -> List<Candidate> {
   }
 
   var found = List<Candidate>()
-  for home, placed in @homes {
+  for home in 0..@homes.size {
     gap = @gap(box, home) else continue
     if gap > @reach(:same) { continue }  // This saves comparing names with most of the county.
     likeness = @likeness(box, home)
@@ -177,7 +197,7 @@ pub fn Survey.candidates(self, box: Size) -> List<Candidate> {
 
     // If the carrier never has a home on her right, its box has to be across the road, so the side
     // says nothing against it.
-    is_wrong_side = @is_across(box, home) and placed.is_passed_on_the_right()
+    is_wrong_side = @is_across(box, home) and @is_passed_on_the_right(box, home)
     cost = if is_wrong_side { gap + @roadside_penalty() } else { gap }
     found.push(Candidate { box, home, likeness, gap, cost })
   }
@@ -185,6 +205,6 @@ pub fn Survey.candidates(self, box: Size) -> List<Candidate> {
   found.sorted_by(candidate => candidate.rank())
 }
 
-fn PlacedHome.is_passed_on_the_right(self) -> Bool {
-  @passes.any(pass => pass.shortfall == 0 and pass.side == :right)
+fn Survey.is_passed_on_the_right(self, box: Size, home: Size) -> Bool {
+  @nearer_passes(box, home).any(pass => pass.shortfall == 0 and pass.side == :right)
 }

@@ -43,7 +43,36 @@ test "a leg that stops short of a home doesn't pass it on her right" {
   expect ranked_homes(sample) == [0, 1]
 }
 
-test "a home up a lane is looked for only at its end, even if the route drives the lane" {
-  sample = survey_of("0,Mill Rd,0,1\n1,Fox Ln,0,1\n2", ["1,1.9"], ["900,Fox Ln,,1000 Mill Rd"])
-  expect sample.gap(0, 0) == 0.9
+test "a home's distance and roadside are its nearer place's, or its lane's end's in a tie" {
+  // She passes the lane's end on her right, and the home on her left. The first box is halfway.
+  route = "0,Mill Rd,0,1\n1,Fox Ln,0.001,1.001\n2"
+  sample = survey_of(route, ["1,1.45", "2,1.451", "3,1.9"], ["901,Fox Ln,,1000 Mill Rd"])
+  expect sample.gap(0, 0) == 0.45 and not sample.is_across(0, 0)
+  expect sample.gap(1, 0) == 0.449 and sample.is_across(1, 0)
+  expect sample.gap(2, 0) == 0
+}
+
+// The second home has the first one's lane's end for its address, and the third has its address.
+test "a home with two places is measured just as a home at the nearer one would be" {
+  route = each(
+    "0,Mill Rd,0,1\n1,Fox Ln,0,1\n2",
+    "0,Mill Rd,0,1\n1,Fox Ln,0,0.5\n1.5,Fox Ln,0.5,0\n2,Mill Rd,1,0\n3",
+  )
+  number = each(0, 1, 200, 201, 700, 701)
+  end = each(800, 801, 999, 1000)
+  side = each("L", "R")
+  boxes = List.filled_by(31, at => "{at},{Miles.units(at * 100)},Lee,{side}")
+  homes = ["{number},Fox Ln,Lee,{end} Mill Rd", "{end},Mill Rd,Lee", "{number}A,Fox Ln,Lee"]
+  sample = survey_of(route, boxes.map(row => row[..]), homes.map(row => row[..]))
+  for box in 0..boxes.size {
+    to_end = sample.gap(box, 1) else continue
+    nearer = if sample.gap(box, 2) is some(gap) and gap < to_end { 2 } else { 1 }
+    expect sample.is_at_lane_end(box, 0) == (nearer == 1)
+    expect sample.gap(box, 0) == sample.gap(box, nearer)
+    expect sample.is_across(box, 0) == sample.is_across(box, nearer)
+
+    found = sample.candidates(box)
+    expect found.first_where(candidate => candidate.home == 0)?.cost
+      == found.first_where(candidate => candidate.home == nearer)?.cost
+  }
 }
