@@ -193,3 +193,48 @@ test "a home with a box at each of its two places is given only one" with scenar
     ])
   })
 }
+
+const along_mill_road: [Str] = ["0,Mill Rd,0,3", "3"]
+
+test "neighbors who share a surname are left to her, whatever their first names" with scenarios {
+  homes = [
+    "number,road,surname",
+    "1000,Mill Rd,John Miller",
+    "1060,Mill Rd,J. Miller",
+    `2000,Mill Rd,"Yoder, Eli"`,
+    "2040,Mill Rd,Amos Yoder Jr",
+  ]
+  with_example(() => {
+    expect run_on(along_mill_road, ["1,1.0,J. Miller", `2,2.0,"Yoder, Eli"`], homes) == csv_of([
+      "1,J. Miller,,settle,could be 1060 Mill Rd (J. Miller) or 1000 Mill Rd (John Miller)",
+      `2,"Yoder, Eli",,settle,"could be 2000 Mill Rd (Yoder, Eli) or 2040 Mill Rd (Amos Yoder Jr)"`,
+    ])
+  })
+}
+
+test "a first name makes no namesakes, and a family name alone is only alike" with scenarios {
+  boxes = [
+    "1,0.5,John Lee",
+    "2,0.5,John Ng",
+    "3,1.0,Mary Baker",
+    "4,2.0,John Miller",
+    "5,2.4,Amos Miller",
+  ]
+  homes = [
+    "number,road,surname",
+    "500,Mill Rd,John Lee",
+    "540,Mill Rd,John Ng",
+    "1000,Mill Rd,Tom Baker III",
+    "2000,Mill Rd,John Miller",
+    "2400,Mill Rd,Amos Miller",
+  ]
+  with_example(() => {
+    expect run_on(along_mill_road, boxes, homes) == csv_of([
+      "1,John Lee,500 Mill Rd,matched,",
+      "2,John Ng,540 Mill Rd,matched,",
+      "3,Mary Baker,1000 Mill Rd,check,the county writes Tom Baker III",
+      "4,John Miller,2000 Mill Rd,matched,",
+      "5,Amos Miller,2400 Mill Rd,matched,",
+    ])
+  })
+}
