@@ -287,6 +287,21 @@ test "a home isn't chosen while its namesake next door is open" (
   }
 }
 
+// She and the county each write a family as they please.
+fn with_first_name(edit rng: random.Rng, surname: Str) -> Text {
+  styles = ["_", "John _", "J. _", "Amos _ Jr", "Mary Ann _", `"_, Eli"`]
+  if surname.is_empty() { "" } else { styles[rng.below(styles.size)].replace("_", surname) }
+}
+
+test "first names never send a box to a neighbor unmarked" (seed: Int) {
+  var made = make_up(seed, is_fine: true), rng = random.new(seed)
+  for edit home in made.homes { home.surname = with_first_name(edit rng, home.surname) }
+  for edit box in made.boxes { box.surname = with_first_name(edit rng, box.surname) }
+  for index, stop in conversion.convert(made.laid_out()) {
+    if stop.status() == :matched { expect stop.home == made.boxes[index].home }
+  }
+}
+
 test "an unmarked stop is right, most are unmarked, and the rest nearly always show the true home" {
   is_fine = each(false, true)
   var total = 0, unmarked = 0, shown = 0

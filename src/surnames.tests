@@ -64,6 +64,58 @@ test "a surname is recognized in a longer name, whatever sets it off" {
   expect compare("{ahead}{surname}{behind}", surname.replace(" ", "")).is_match
 }
 
+// Ways to write one person, with _ for the surname and ~ for the first name.
+const people: [Str] = [
+  "~ _",
+  "~ Q. _",
+  "J._",
+  "É _",
+  "~ _ Jr",
+  "~ _ SR.",
+  "~ _ II",
+  "~ _ III",
+  "~ _, IV",
+  "~ _ iv Q",
+  "~ _'s",
+  "_, ~",
+  "_ Jr,~ Q, Esq",
+  "Dr ~ _, retired",
+  "Ann & ~ _",
+]
+
+fn person(style: Str, first_name: Str, surname: Str) -> Text {
+  style.replace("~", first_name).replace("_", surname)
+}
+
+test "two people of one family are alike, however each is written" {
+  (surname, respelled) = each(("Ng", "NG"), ("Van Dyke", "Van Dyke"), ("Muñoz", "Munos"))
+  other_household = each("", "Ito, Ken/")
+  for first_style in people {
+    for second_style in people {
+      first = person(first_style, "John", surname)
+      second = person(second_style, "Amos", respelled)
+      expect compare(first, other_household + second).is_match
+      if first_style.contains("~") { expect compare(first, second) == :alike }
+    }
+  }
+}
+
+test "people of two families aren't alike for a first name, an initial or a Jr" {
+  (surname, other) = each(("Lee", "Ng"), ("Miller", "Molnar"))
+  for first_style in people {
+    for second_style in people {
+      // What's beside an & may be a surname.
+      if first_style.contains("&") and second_style.contains("&") { continue }
+      expect compare(person(first_style, "John", surname), person(second_style, "John", other))
+        == :different
+    }
+  }
+}
+
+// Family names slip by the same rule as any others, and a name needn't have one.
+expect compare("John Hall", "Amos Hill") == :different
+expect compare("J. Jr", each("Q. III", "Amos Ng")) == :different
+
 expect compare("Van Dyke", each("Van Der Dyke", "Van Dykstra Jr", "Ivan Dyke Jr")) == :different
 
 expect compare(each("", "?", " / "), each("", "?", "Miller")) == :unknown
