@@ -21,9 +21,7 @@ SPEC.md is a short brief. These are the readings that the program takes, for the
   at the wrong mile. Marking every box that's out of order with any other would mend that, but one
   slip of the pen could then mark most of the route.
 - **May the surname column hold more than surnames?** It's taken to hold just those. Unknown or N/A
-  on both a box and a home is a match, so it should be left blank. J. Miller and John Miller, or
-  Miller Jr and Miller III, are namesakes only to a box that's like both, such as Miller. Telling a
-  surname from the rest would take a list of such words, or another column.
+  on both a box and a home is a match, so it should be left blank.
 - **Will the CSV be opened in Excel?** It has no byte-order mark, which suits other programs, but
   Excel then garbles a name such as Muñoz unless the file is imported as UTF-8.
 
@@ -31,8 +29,9 @@ SPEC.md is a short brief. These are the readings that the program takes, for the
 1. Every box in my book is on the list once, in the order that I deliver it.
 2. No home gets two boxes unless I wrote its address beside both, even when it's looked for in two
    places.
-3. The program never chooses between neighbors who share a surname when distance can't tell them
-   apart. It leaves them to me. Once I've written all but one, it suggests that one, with a mark.
+3. The program never chooses between neighbors who share a surname or a family name when distance
+   can't tell them apart. It leaves them to me. Once I've written all but one, it suggests that one,
+   with a mark.
 4. An address that I wrote beside a box is the one that it gets.
 5. A stop without a mark has the right surname at the right distance. Any guess is marked.
 6. An odometer that runs steadily fast or slow doesn't move a box, and its error isn't carried past
@@ -49,6 +48,8 @@ SPEC.md is a short brief. These are the readings that the program takes, for the
 - Surnames ignore case, accents, spaces and punctuation. They're alike if one is a word of the
   other or several in a row, as in Van Dyke Jr, or if they're one slip apart and the longer has five
   letters or more.
+- Two names are also alike if their family names are the same, or one slip apart by that rule. That
+  never makes them the same. Any mark sets off a word, so the family name of Smith-Jones is Jones.
 - Names that share only what's beside an `&`, or beside a `/` that follows a lone letter, are just
   alike, since that may be no surname, as in Miller & Sons or c/o.
 - Neighbors whose surnames are alike, such as Olsen and Olson, count as sharing one. So do those

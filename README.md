@@ -58,6 +58,12 @@ that stands on her left, and `address`.
 `lane_end`, for a home whose box may stand where its lane meets the route, as in `1360 Mill Road`.
 Such a home is looked for both there and at its own address.
 
+**A surname** may have first names with it, as in `John Miller Jr` or `Miller, John`. The family name
+is the last word before any comma, leaving out lone letters and Jr, Sr, II, III and IV. Names with
+one family name are alike, so such neighbors are left to the carrier unless distance separates them.
+The rule is a simple one: `Miller John` without a comma isn't understood, and `Miller Farm` is like
+`Baker Farm`.
+
 ## Options
 | Option | Default | |
 |-|-|-|
@@ -114,7 +120,8 @@ The proofs begin once a file has been split into rows, and end before the lines 
 are only tested:
 - splitting the files into rows, and reading the turns, the county's rows, the options, and a box's
   reading, surname and side
-- deciding that two spellings are the same surname, like surnames, or one road or address
+- finding a family name, and deciding that two spellings are the same surname, like surnames, or one
+  road or address
 - what's chosen outside the clear cases, such as guesses, ties and the weight of the roadside
 - which of a home's two places gives its roadside
 - the rest of an open box's choices, the notes, and the table or CSV with its `?` marks

@@ -3,7 +3,7 @@ import text_search
 import unicode
 
 // A key is in lower case with only its letters and digits, so O'Brien and OBrien have the same one.
-data Surname { key: Text, word_keys: List<Text> }
+data Surname { key: Text, word_keys: List<Text>, family_key: Text? }
 
 pub type Surnames {
   pub readonly text: Text,
@@ -33,10 +33,24 @@ fn household(text: Str) -> List<Surname> {
 }
 
 fn Surname.new(name: Str) -> Surname {
-  words = unicode.split_where(name, char => not (unicode.is_letter(char) or char.is_digit()))
-  word_keys = words.filter(word => not word.is_empty()).map(word => Text(word))
-  Surname { key: word_keys.join(""), word_keys }
+  word_keys = words_of(name)
+  Surname { key: word_keys.join(""), word_keys, family_key: family_name(name) }
 }
+
+fn words_of(name: Str) -> List<Text> {
+  words = unicode.split_where(name, char => not (unicode.is_letter(char) or char.is_digit()))
+  words.filter(word => not word.is_empty()).map(word => Text(word))
+}
+
+const generations: [Str] = ["jr", "sr", "ii", "iii", "iv"]
+
+// The last word before any comma, leaving out initials and the likes of Jr.
+fn family_name(name: Str) -> Text? {
+  (before_comma, _) = name.cut(',')
+  words_of(before_comma).last_where(word => not is_lone_letter(word) and not generations.has(word))
+}
+
+fn is_lone_letter(word: Str) -> Bool { word.char_list() is [char] and unicode.is_letter(char) }
 
 pub fn Surnames.shares_one_with(self, other: Surnames) -> Bool {
   @sure_keys.any(key => other.sure_keys.has(key))
@@ -62,12 +76,20 @@ pub fn Surnames.likeness(self, other: Surnames) -> Likeness {
 // Short names that are a letter apart, such as Hall and Hill, are usually different families.
 const shortest_misspelled = 5
 
-// Whether one name is part of the other, or is a slip away from it.
+// Whether one name is part of the other or a slip away from it, or their family names are the same
+// or a slip apart.
 fn are_alike(first: Surname, second: Surname) -> Bool {
   if first.is_part_of(second) or second.is_part_of(first) { return true }
+  if is_misspelling(first.key, second.key) { return true }
 
-  first_letters = first.key.char_list()
-  second_letters = second.key.char_list()
+  first_family = first.family_key else return false
+  second_family = second.family_key else return false
+  first_family == second_family or is_misspelling(first_family, second_family)
+}
+
+fn is_misspelling(first: Str, second: Str) -> Bool {
+  first_letters = first.char_list()
+  second_letters = second.char_list()
   max(first_letters.size, second_letters.size) >= shortest_misspelled
     and is_one_slip_apart(first_letters, second_letters)
 }

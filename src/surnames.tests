@@ -116,7 +116,14 @@ test "people of two families aren't alike for a first name, an initial or a Jr" 
 expect compare("John Hall", "Amos Hill") == :different
 expect compare("J. Jr", each("Q. III", "Amos Ng")) == :different
 
-expect compare("Van Dyke", each("Van Der Dyke", "Van Dykstra Jr", "Ivan Dyke Jr")) == :different
+expect compare("Van Dyke", each("Van Der Dyke", "Ivan Dyke Jr")) == :alike
+
+expect compare("Van Dyke", each("Van Dykstra Jr", "Van Der Dyke Farm", "Ivan Dyke Farm"))
+  == :different
+
+// These are the limits that README.md gives.
+expect compare("Miller John", "Amos Miller") == :different
+expect compare("Miller Farm", "Baker Farm") == :alike
 
 expect compare(each("", "?", " / "), each("", "?", "Miller")) == :unknown
 
