@@ -238,3 +238,23 @@ test "a first name makes no namesakes, and a family name alone is only alike" wi
     ])
   })
 }
+
+test "a word that means nobody counts as a blank, and is printed as written" with scenarios {
+  boxes = ["1,1.0,Unknown", "2,2.0,N/A", "3,2.4,Na", "4,2.8,Ng"]
+  homes = [
+    "number,road,surname",
+    "1000,Mill Rd,Lee",
+    "1080,Mill Rd,Unknown",
+    "2000,Mill Rd,n/a",
+    "2400,Mill Rd,Na",
+    "2800,Mill Rd,CURRENT RESIDENT",
+  ]
+  with_example(() => {
+    expect run_on(along_mill_road, boxes, homes) == csv_of([
+      "1,Unknown,1000 Mill Rd,check,no surname to compare",
+      "2,N/A,2000 Mill Rd,check,no surname to compare",
+      "3,Na,2400 Mill Rd,matched,",
+      "4,Ng,2800 Mill Rd,check,no surname to compare",
+    ])
+  })
+}
