@@ -302,6 +302,27 @@ test "first names never send a box to a neighbor unmarked" (seed: Int) {
   }
 }
 
+test "words for nobody give the list that blanks give" (seed: Int, is_fine: Bool) {
+  words = ["Unknown", "n/a", "NONE", "Vacant", "occupant", "Resident", " Current  resident "]
+  var blank = make_up(seed, is_fine, is_messy: true), rng = random.new(seed)
+  for edit home in blank.homes {
+    if rng.chance(0.3) { home.surname = "" }
+  }
+
+  var worded = copy blank
+  for edit home in worded.homes {
+    if home.surname.is_empty() { home.surname = words[rng.below(words.size)] }
+  }
+
+  for edit box in worded.boxes {
+    if box.surname.is_empty() { box.surname = words[rng.below(words.size)] }
+  }
+
+  expected = conversion.convert(blank.laid_out())
+  expect conversion.convert(worded.laid_out()).map(stop => (stop.home, stop.choices, stop.doubts))
+    == expected.map(stop => (stop.home, stop.choices, stop.doubts))
+}
+
 test "an unmarked stop is right, most are unmarked, and the rest nearly always show the true home" {
   is_fine = each(false, true)
   var total = 0, unmarked = 0, shown = 0

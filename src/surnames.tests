@@ -127,6 +127,18 @@ expect compare("Miller Farm", "Baker Farm") == :alike
 
 expect compare(each("", "?", " / "), each("", "?", "Miller")) == :unknown
 
+test "a word for nobody is no evidence for or against any name" {
+  word = each("Unknown", "N/A", "None", "Vacant", "Occupant", "Resident", "Current Resident")
+  written = each(word, word.lower_ascii(), word.upper_ascii())
+  expect compare(written, each(word, "{word}s", "Na", "Lee", "")) == :unknown
+  expect Surnames(written).text == written
+}
+
+test "a name that only resembles or holds such a word is still a name" {
+  name = each("Na", "NA", "N. A.", "Noné", "Nones", "Current", "Lee/Unknown", "Resident Lee")
+  expect compare(name, name) == :same
+}
+
 test "the order of two names doesn't matter" (first: Text, second: Text) {
   expect compare(first, second) == compare(second, first)
 }
