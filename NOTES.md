@@ -20,8 +20,6 @@ SPEC.md is a short brief. These are the readings that the program takes, for the
   backward. If several in a row are wrong, as in a cluster, the others can go unmarked to a namesake
   at the wrong mile. Marking every box that's out of order with any other would mend that, but one
   slip of the pen could then mark most of the route.
-- **May the surname column hold more than surnames?** It's taken to hold just those. Unknown or N/A
-  on both a box and a home is a match, so it should be left blank.
 - **Will the CSV be opened in Excel?** It has no byte-order mark, which suits other programs, but
   Excel then garbles a name such as Muñoz unless the file is imported as UTF-8.
 

@@ -64,6 +64,9 @@ one family name are alike, so such neighbors are left to the carrier unless dist
 The rule is a simple one: `Miller John` without a comma isn't understood, and `Miller Farm` is like
 `Baker Farm`.
 
+A surname that's wholly `Unknown`, `N/A`, `None`, `Vacant`, `Occupant`, `Resident` or
+`Current Resident`, in capitals or not, counts as blank. It's still printed as it was written.
+
 ## Options
 | Option | Default | |
 |-|-|-|
@@ -120,8 +123,8 @@ The proofs begin once a file has been split into rows, and end before the lines 
 are only tested:
 - splitting the files into rows, and reading the turns, the county's rows, the options, and a box's
   reading, surname and side
-- finding a family name, and deciding that two spellings are the same surname, like surnames, or one
-  road or address
+- finding a family name or a word for nobody, and deciding that two spellings are the same surname,
+  like surnames, or one road or address
 - what's chosen outside the clear cases, such as guesses, ties and the weight of the roadside
 - which of a home's two places gives its roadside
 - the rest of an open box's choices, the notes, and the table or CSV with its `?` marks

@@ -13,8 +13,15 @@ pub type Surnames {
 
 const between_names = ascii_set("/&")
 
+// These are matched as they're written, since N/A has the same key as the surname Na.
+const words_for_nobody: [Str] = [
+  "unknown", "n/a", "none", "vacant", "occupant", "resident", "current resident",
+]
+
 // Reads one surname, none, or a household's, as in "Miller/Garcia".
 pub fn Surnames.new(text: Str) -> Surnames {
+  if words_for_nobody.has(text.lower_ascii()) { return Surnames { text, names: [], sure_keys: [] } }
+
   folded = text_search.fold(text)
   names = folded.split_in(between_names).map(Surname.new)
   Surnames {
