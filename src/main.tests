@@ -258,3 +258,28 @@ test "a word that means nobody counts as a blank, and is printed as written" wit
     ])
   })
 }
+
+test "a bad reading that's copied down a cluster marks all of its boxes" with scenarios {
+  boxes = ["1,0.5,Abbott", "2,2.0,Miller", "3,2.0,Yoder", "4,1.2,Baker", "5,1.2,Cole", "6,1.5,Diaz"]
+  homes = [
+    "number,road,surname",
+    "500,Mill Rd,Abbott",
+    "1000,Mill Rd,Miller",
+    "1010,Mill Rd,Yoder",
+    "1200,Mill Rd,Baker",
+    "1220,Mill Rd,Cole",
+    "1500,Mill Rd,Diaz",
+    "2000,Mill Rd,Miller",
+  ]
+  with_example(() => {
+    expect run_on(along_mill_road, boxes, homes) == csv_of([
+      "1,Abbott,500 Mill Rd,matched,",
+      "2,Miller,2000 Mill Rd,check,the readings run backward here",
+      `"3","Yoder","","settle","could be 2000 Mill Rd (Miller), which has box 2; `
+        + `1010 Mill Rd (Yoder) has no box, and is 0.99 mi away; the readings run backward here"`,
+      "4,Baker,1200 Mill Rd,check,the readings run backward here",
+      "5,Cole,1220 Mill Rd,check,the readings run backward here",
+      "6,Diaz,1500 Mill Rd,matched,",
+    ])
+  })
+}
