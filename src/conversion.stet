@@ -136,8 +136,8 @@ spec fn is_family_home(survey: Survey, box: Size, home: Size) -> Bool {
   survey.is_in_reach(box, home) and survey.names_match(box, home)
 }
 
-// The reading is on the route, it's in order with the ones on either side, and its leg's two
-// lengths differ by no more than a tenth plus 0.2 mile.
+// The reading is on the route, it's in order, and its leg's two lengths differ by no more than a
+// tenth plus 0.2 mile.
 spec fn has_sound_reading(survey: Survey, box: Size) -> Bool {
   if box >= survey.boxes.size { return false }
 
@@ -145,10 +145,21 @@ spec fn has_sound_reading(survey: Survey, box: Size) -> Bool {
   leg = survey.route.legs.get(place.leg) else return false
   by_county = miles.between(leg.from_mile, leg.to_mile)
   by_odometer = leg.odometer_end - leg.odometer_start
+  (miles.between(by_county, by_odometer) - 0.2) * 10 <= by_county and is_in_order(survey, box)
+}
+
+// The box is in order with every other, unless a different reading comes between the two.
+spec fn is_in_order(survey: Survey, box: Size) -> Bool {
+  if box >= survey.boxes.size { return false }
+
   reading = survey.boxes[box].mailbox.odometer
-  (miles.between(by_county, by_odometer) - 0.2) * 10 <= by_county
-    and (box == 0 or survey.boxes[box - 1].mailbox.odometer <= reading)
-    and (box + 1 == survey.boxes.size or reading <= survey.boxes[box + 1].mailbox.odometer)
+  every other in 0..survey.boxes.size {
+    other_reading = survey.boxes[other].mailbox.odometer
+    (if other < box { other_reading <= reading } else { reading <= other_reading })
+      or any between in min(box, other) + 1..max(box, other) {
+        survey.boxes[between].mailbox.odometer != reading
+      }
+  }
 }
 
 // Lists the homes that have the box's surname. If they all have boxes, it adds the others nearby

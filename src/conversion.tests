@@ -76,6 +76,26 @@ test "a box with a bad reading keeps its place, and is marked" {
   expect found.map(stop => stop.doubts) == [[], [:out_of_order], [:out_of_order], [:off_route]]
 }
 
+fn out_of_order(boxes: [Text]) -> List<Bool> {
+  found = stops(one_way, boxes.map(row => row[..]), ["1000,Mill Rd,Lee"])
+  found.map(stop => stop.doubts.has(:out_of_order))
+}
+
+test "a reading that's copied down a row is doubted just as it would be alone" {
+  readings = [each(0..3), each(0..3), each(0..3)]
+  alone = readings.map(reading => "1,{reading},Lee")
+  copies = each(2, 3)
+  expect out_of_order(alone.flat_map(row => List.filled(copies, row)))
+    == out_of_order(alone).flat_map(is_doubted => List.filled(copies, is_doubted))
+}
+
+test "a written address in such a row stays confirmed, and doesn't shield the rest" {
+  boxes = ["1,2,Lee", "2,2,Ng,,1000 Mill Rd", "3,1,Roy"]
+  found = stops(one_way, boxes, ["2000,Mill Rd,Lee", "1000,Mill Rd,Ng"])
+  expect found[0].doubts == [:out_of_order]
+  expect found[1].status() == :confirmed and found[1].doubts.is_empty()
+}
+
 test "a leg whose length is more than drift can explain casts doubt on its boxes" {
   expect stops("0,Mill Rd,0,2\n3", ["1,1.5,Lee"], ["1000,Mill Rd,Lee"])[0].doubts
     == [:implausible_leg]
