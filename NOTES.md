@@ -16,10 +16,6 @@ SPEC.md is a short brief. These are the readings that the program takes, for the
 - **Who knows where a turn or a lane is?** The list of turns has to give the county's mile at each
   end of a leg, and the county's list has to say where a home's lane meets the road. Nothing checks
   that the legs join up, so a jump from mile 1 to mile 5 of one road is taken for a corner.
-- **How far does a bad reading cast doubt?** Only on the two boxes between which the readings run
-  backward. If several in a row are wrong, as in a cluster, the others can go unmarked to a namesake
-  at the wrong mile. Marking every box that's out of order with any other would mend that, but one
-  slip of the pen could then mark most of the route.
 - **Will the CSV be opened in Excel?** It has no byte-order mark, which suits other programs, but
   Excel then garbles a name such as Muñoz unless the file is imported as UTF-8.
 
@@ -64,8 +60,9 @@ SPEC.md is a short brief. These are the readings that the program takes, for the
   from it, even one that's out of reach. Failing all that, they're the strangers' homes in reach.
 - When two boxes with a home's surname want it, the better one gets it, or the earlier in a tie, and
   both are marked.
-- A box is marked, and never dropped, if its reading is outside the route, runs backward from a
-  neighbor's, or is on a leg whose two lengths differ by more than a tenth plus 0.2 mile.
+- A box is marked, and never dropped, if its reading is outside the route, or on a leg whose two
+  lengths differ by more than a tenth plus 0.2 mile, or if the readings run backward into or out of
+  its row of equal readings. A reading outside the route gets only that note.
 - A written address is never marked, however far it is from the box. One that the county doesn't
   list is refused, and so is a county list that has an address twice.
 - A house number may have letters after it, as in 12A or 12 A. One with a fraction or a unit number

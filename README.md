@@ -37,6 +37,10 @@ The odometer ran 5.90 mi over 5.40 mi of county road.
 | settle | The program won't choose. The note lists the homes. |
 | unmatched | No home is near the box. |
 
+Where the book's readings run backward, the boxes on both sides are marked, along with any in a row
+with them that have the same reading. A run of different wrong readings is marked only where it
+turns backward, so look over the stops around such a mark too.
+
 To settle a stop, write its address in the book's `address` column and run the command again. That
 often narrows a neighbor's choices too. If a home really has two boxes, write its address beside
 both.
@@ -108,7 +112,8 @@ that for a home whose surname is the same or alike.
 
 **Marks**
 - A `matched` stop shares a surname with its home, and is within the tolerance of it. Its reading is
-  on the route, in order with its neighbors', and on a leg whose length drift can explain.
+  on the route, in order with the nearest different reading on each side, and on a leg whose length
+  drift can explain.
 - Every namesake on the route is farther from a `matched` box by more than the tolerance, even one
   that's written in the book. So a box never goes elsewhere unmarked while a home with a surname
   like its own is within the tolerance.
