@@ -283,3 +283,21 @@ test "a bad reading that's copied down a cluster marks all of its boxes" with sc
     ])
   })
 }
+
+test "a column headed Lane End is read" with scenarios {
+  homes = ["number,road,surname,Lane End", "420,Fox Ln,Reed,2000 Mill Rd", "2040,Mill Rd,Reed"]
+  with_example(() => {
+    expect run_on(along_mill_road, ["1,2.0,Reed"], homes)
+      == csv_of(["1,Reed,,settle,could be 420 Fox Ln (Reed) or 2040 Mill Rd (Reed)"])
+  })
+}
+
+test "a list with two columns for the lane's end is refused" with scenarios {
+  homes = ["number,road,surname,lane_end,lane-end", "420,Fox Ln,Reed,2000 Mill Rd,1000 Mill Rd"]
+  with_example(() => {
+    expect run_on(along_mill_road, ["1,2.0,Reed"], homes) == CommandResult {
+      exit_code: 1,
+      stderr: "readdress: county, line 1: two columns are headed lane_end\n",
+    }
+  })
+}
