@@ -11,6 +11,11 @@ test "boxes keep the book's order, whatever their numbers and readings" {
     == [("9", 2.5, :right, none), ("2A", 1, :left, none), ("9", 3, :right, 1)]
 }
 
+test "a book ignores columns for a lane's end, however many it has" {
+  listed = county.read("number,road,surname")
+  expect read("box,odometer,surname,lane_end,lane end\n1,1,Lee,a,b", listed) == read_rows("1,1,Lee")
+}
+
 test "a box that can't be understood is refused, and not skipped" {
   expect read_rows(",1,Lee") fails Mistake { line: 2, message: "box is blank" }
   expect read_rows(",,Lee") fails Mistake { line: 2, message: "box is blank" }

@@ -8,6 +8,28 @@ test "a home up a lane has an address and a lane's end" {
   expect homes.map(home => home.lane_end?.text else "-") == ["-", "1250 Mill Rd"]
 }
 
+fn lane_end_heading() -> Text {
+  each("lane", "Lane", "LANE") + each("_", " ", "  ", "-", "") + each("end", "End", "END")
+}
+
+test "the lane's end is read however its heading is written" {
+  listed = read("number,{lane_end_heading()},road,surname\n300,1250 Mill Rd,Fox Ln,Lee")
+  expect listed.homes == read_rows("300,Fox Ln,Lee,1250 Mill Rd").homes
+}
+
+test "a second column for the lane's end is refused, however it's headed" {
+  first = each("lane_end", "Lane End", "lane-end", "LANEEND")
+  expect read("{first},number,road,surname,{lane_end_heading()}\n") fails Mistake {
+    line: 1,
+    message: "two columns are headed lane_end",
+  }
+}
+
+test "other columns are ignored, even those with like headings" {
+  headings = "number,road,surname,lane,lane ends,sur name,zip code,zip_code"
+  expect read("{headings}\n300,Fox Ln,Lee,a,b,c,d,e").homes == read_rows("300,Fox Ln,Lee").homes
+}
+
 test "an address may be listed only once, however it's spelled" {
   expect read_rows("12,Mill Rd,Lee\n12A,Mill Rd,Lee\n12,MILL ROAD,Ng\n") fails Mistake {
     line: 4,
