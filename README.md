@@ -60,7 +60,8 @@ that stands on her left, and `address`.
 
 **The county's list** has a row for each home: `number`, `road` and `surname`. It may also have
 `lane_end`, for a home whose box may stand where its lane meets the route, as in `1360 Mill Road`.
-Such a home is looked for both there and at its own address.
+Such a home is looked for both there and at its own address. That column may also be headed
+`lane end`, `lane-end` or `laneend`, in capitals or not, but a list may have only one.
 
 **A surname** may have first names with it, as in `John Miller Jr` or `Miller, John`. The family name
 is the last word before any comma, leaving out lone letters and Jr, Sr, II, III and IV. Names with

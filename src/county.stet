@@ -24,9 +24,15 @@ pub fn County.find(self, wanted: Address) -> Size? {
   @index_by_key.get(wanted.key())
 }
 
+const heading_aliases: [(Str, Str)] = [
+  ("lane end", "lane_end"),
+  ("lane-end", "lane_end"),
+  ("laneend", "lane_end"),
+]
+
 pub fn read(text: Str) -> County {
   var homes = List<Home>(), index_by_key = Map<Text, Size>()
-  for row in sheet.rows(text, ["number", "road", "surname"]) {
+  for row in sheet.rows(text, ["number", "road", "surname"], heading_aliases) {
     home = read_home(row)
 
     // A home that was listed twice could be given two boxes.

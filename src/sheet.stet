@@ -10,10 +10,11 @@ pub data Mistake { line: Int, message: Text }
 pub type Row { pub readonly line: Int, cells: Map<Text, Text> }
 
 // Returns the rows that aren't blank. A row may leave off its last cells, but one with too many has
-// a stray comma, which would put its values under the wrong headings.
-pub fn rows(text: Str, required: [Str]) -> List<Row> {
+// a stray comma, which would put its values under the wrong headings. Each alias is another way to
+// write a heading, in lower case, with the heading that it stands for.
+pub fn rows(text: Str, required: [Str], aliases: [(Str, Str)] = []) -> List<Row> {
   var reader = csv.reader(text, ',')
-  headings = (next_cells(edit reader) else []).map(cell => cell.lower_ascii())
+  headings = (next_cells(edit reader) else []).map(cell => read_heading(cell, aliases))
   check_headings(headings, required, reader.line)
 
   var found = List<Row>()
@@ -34,6 +35,12 @@ pub fn rows(text: Str, required: [Str]) -> List<Row> {
 fn next_cells(edit reader: csv.Reader) -> List<Text>? {
   has_row = reader.next() catch e { fail Mistake { line: e.line, message: "{e.kind.message()}" } }
   if has_row { reader.row.map(cell => unicode.words(cell).join(" ")) } else { none }
+}
+
+fn read_heading(cell: Str, aliases: [(Str, Str)]) -> Text {
+  written = cell.lower_ascii()
+  (_, heading) = aliases.first_where(((alias, _)) => alias == written) else return written
+  heading
 }
 
 fn check_headings(headings: [Text], required: [Str], line: Int) {
