@@ -1,23 +1,9 @@
 # Notes
 
 ## Open questions
-SPEC.md is a short brief. These are the readings that the program takes, for the owner to confirm.
-
-- **What is "explicit evidence" that a home has two boxes?** Only that the carrier wrote the same
-  address beside both in her book. A matching surname on both passes of a road isn't enough.
-- **When can distance separate two neighbors?** When the box is nearer to one by more than the
-  tolerance, which is 0.1 mile unless it's set. The side of the road never separates neighbors who
-  share a surname, since either box may stand across the road.
-- **Does settling one namesake settle the other?** No. The next box is shown with the remaining
-  namesake's address, but it's marked, since it may be the first home's second box. Leaving it
-  unmarked would save her a step, and now and then send a family's mail next door.
-- **How does the county number its homes?** 1,000 numbers to the mile from the start of each road,
-  with odd numbers on the left as the numbers rise. Both can be set, but only for the whole county.
-- **Who knows where a turn or a lane is?** The list of turns has to give the county's mile at each
-  end of a leg, and the county's list has to say where a home's lane meets the road. Nothing checks
-  that the legs join up, so a jump from mile 1 to mile 5 of one road is taken for a corner.
-- **Will the CSV be opened in Excel?** It has no byte-order mark, which suits other programs, but
-  Excel then garbles a name such as Muñoz unless the file is imported as UTF-8.
+- **Is a hyphenated surname one word or two?** The program takes any mark to set off a word, for
+  family names as elsewhere. So the family name of Mary Smith-Jones is Jones. She's a namesake of
+  Tom Jones and of a bare Smith, but not of Tom Smith.
 
 ## Rules that must always hold
 1. Every box in my book is on the list once, in the order that I deliver it.
@@ -34,16 +20,25 @@ SPEC.md is a short brief. These are the readings that the program takes, for the
    reading is in doubt.
 
 ## Other rules
+- Only a written address is evidence of a second box. A matching surname on both passes of a road
+  isn't enough.
+- Distance separates two neighbors when the box is nearer to one by more than the tolerance. The
+  side of the road never separates namesakes, since either box may stand across the road.
+- Settling one namesake leaves the next box marked, since it may be the first home's second box.
+- Homes are numbered from the start of each road. The numbers to the mile and the odd side can be
+  set, but only for the whole county.
+- The miles may jump between one leg and the next, even on one road, since a road can loop back on
+  itself. The jump is taken for a corner.
 - A home is considered for a box within the tolerance, or three times that if their surnames are the
   same or alike. Distance is along the route, so it goes around corners.
-- A home with a `lane_end` has the distance and the roadside of whichever of its two places is nearer
-  to the box, or of the lane's end in a tie. The note says "up the lane at" only when that place is
-  the lane's end, or neither can be measured.
+- A home with a `lane_end` has the distance and the roadside of whichever of its two places is
+  nearer to the box, or of the lane's end in a tie. The note says "up the lane at" only when that
+  place is the lane's end, or neither can be measured.
 - Surnames ignore case, accents, spaces and punctuation. They're alike if one is a word of the
   other or several in a row, as in Van Dyke Jr, or if they're one slip apart and the longer has five
   letters or more.
 - Two names are also alike if their family names are the same, or one slip apart by that rule. That
-  never makes them the same. Any mark sets off a word, so the family name of Smith-Jones is Jones.
+  never makes them the same.
 - Names that share only what's beside an `&`, or beside a `/` that follows a lone letter, are just
   alike, since that may be no surname, as in Miller & Sons or c/o.
 - Neighbors whose surnames are alike, such as Olsen and Olson, count as sharing one. So do those

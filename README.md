@@ -63,11 +63,11 @@ that stands on her left, and `address`.
 Such a home is looked for both there and at its own address. That column may also be headed
 `lane end`, `lane-end` or `laneend`, in capitals or not, but a list may have only one.
 
-**A surname** may have first names with it, as in `John Miller Jr` or `Miller, John`. The family name
-is the last word before any comma, leaving out lone letters and Jr, Sr, II, III and IV. Names with
-one family name are alike, so such neighbors are left to the carrier unless distance separates them.
-The rule is a simple one: `Miller John` without a comma isn't understood, and `Miller Farm` is like
-`Baker Farm`.
+**A surname** may have first names with it, as in `John Miller Jr` or `Miller, John`. Each name's
+family name is its last word before any comma, leaving out lone letters and Jr, Sr, II, III and IV.
+Names with one family name are at least alike, so such neighbors are left to the carrier unless
+distance separates them. The rule is a simple one: `Miller John` without a comma isn't understood,
+and `Miller Farm` is like `Baker Farm`.
 
 A surname that's wholly `Unknown`, `N/A`, `None`, `Vacant`, `Occupant`, `Resident` or
 `Current Resident`, in capitals or not, counts as blank. It's still printed as it was written.
@@ -79,6 +79,10 @@ A surname that's wholly `Unknown`, `N/A`, `None`, `Vacant`, `Occupant`, `Residen
 | `--odd-side left` or `right` | left | The side with odd numbers, facing the higher ones. |
 | `--tolerance MILES` | 0.1 | How far off a corrected reading may be. Lower it for finer readings. |
 | `--csv` | | Prints only the list, as CSV. |
+
+The CSV is UTF-8 with no byte-order mark, so Excel may garble a name such as Muñoz if you
+double-click the file. Open it by Data > From Text/CSV instead, and set File Origin to
+"65001: Unicode (UTF-8)".
 
 It exits with 0 when it prints a list, even one with marks, 1 for a mistake in a file, 2 for a wrong
 option or a file that can't be read, and 3 if the output couldn't be written. A closed pipe, as with
