@@ -258,10 +258,11 @@ fn family_elsewhere(survey: Survey, box: Size, has_box: [Bool]) -> Doubt? {
 
   if survey.candidates(box).any(found => found.likeness.is_match) { return none }
 
+  names = survey.boxes[box].mailbox.surnames
   var found = List<(Miles, Size)>()
-  for home in 0..survey.homes.size {
+  for home, placed in survey.homes {
     gap = survey.gap(box, home) else continue
-    if not has_box[home] and survey.likeness(box, home) == :same { found.push((gap, home)) }
+    if not has_box[home] and names.shares_one_with(placed.home.surnames) { found.push((gap, home)) }
   }
 
   (gap, home) = try found.min()
