@@ -1,9 +1,7 @@
 # Notes
 
 ## Open questions
-- **Is a hyphenated surname one word or two?** The program takes any mark to set off a word, for
-  family names as elsewhere. So the family name of Mary Smith-Jones is Jones. She's a namesake of
-  Tom Jones and of a bare Smith, but not of Tom Smith.
+None.
 
 ## Rules that must always hold
 1. Every box in my book is on the list once, in the order that I deliver it.
@@ -16,8 +14,13 @@
 5. A stop without a mark has the right surname at the right distance. Any guess is marked.
 6. An odometer that runs steadily fast or slow doesn't move a box, and its error isn't carried past
    the next turn.
-7. A box that plainly belongs to one home gets it, and isn't marked unless its distance or its
-   reading is in doubt.
+7. A box on a leg with miles that plainly belongs to one home gets it, and isn't marked unless its
+   distance or its reading is in doubt, or the home is offered to a box on an unplaced leg.
+8. Miles that I wrote are never changed, and the rules for blank legs change nothing if my turns
+   have none.
+9. The turns that `--miles` prints, given back with the same book, county list and options, give
+   the very same list.
+10. No unwritten box on an unplaced leg gets an address.
 
 ## Other rules
 - Only a written address is evidence of a second box. A matching surname on both passes of a road
@@ -39,6 +42,8 @@
   letters or more.
 - Two names are also alike if their family names are the same, or one slip apart by that rule. That
   never makes them the same.
+- Any mark sets off a word, even a hyphen. So the family name of Mary Smith-Jones is Jones. She's a
+  namesake of Tom Jones and of a bare Smith, but not of Tom Smith.
 - Names that share only what's beside an `&`, or beside a `/` that follows a lone letter, are just
   alike, since that may be no surname, as in Miller & Sons or c/o.
 - Neighbors whose surnames are alike, such as Olsen and Olson, count as sharing one. So do those
@@ -62,7 +67,38 @@
   list is refused, and so is a county list that has an address twice.
 - A house number may have letters after it, as in 12A or 12 A. One with a fraction or a unit number
   after it is refused.
-- A control character in a file is printed as �, in the table and in the CSV.
+- A control character in a file is printed as �, in the list's table and in its CSV.
 - The same box number may appear twice in the book, and counts as two boxes.
 - Miles have at most three decimal places and six whole digits, and house numbers have at most six
   digits. An odometer that rolls over has to be written as if it hadn't.
+
+## Legs with blank miles
+- A leg may leave both `from` and `to` blank, but not just one. The last row is never a leg, even if
+  it names a road.
+- A home is on a leg's road if its lane's end or its address is. If both are, its mile is the lane
+  end's. That mile is cut to a thousandth, as it is everywhere.
+- A box read on a blank leg, counting both turns, is a landmark for such a home if I wrote that
+  address beside it. If I wrote none, it's one if their surnames are the same, and no other home on
+  that road has a surname the same as or like the box's. A box where the readings run backward is
+  never one. Two boxes of one home are two landmarks.
+- Each two landmarks read at least three tolerances apart propose the turns' miles, at the steady
+  rate that puts both boxes at their homes. Those are rounded to the nearest thousandth, halves up,
+  and a negative one is raised to 0. A proposal is dropped if it would be refused in the turns, or
+  if its length and the odometer's differ by more than a tenth plus 0.2 mile.
+- A landmark fits a proposal if its corrected mile is within the tolerance of its home's. More than
+  half of the leg's landmarks have to fit, including at least three, or two with written addresses.
+  The proposal with the most fits wins, then the least total distance for those fits, then the
+  earliest first box in the book, then the earliest second.
+- The leg then works as if I'd written those miles. Being a landmark doesn't give a box its home.
+- A leg with no such proposal is unplaced. It counts at its odometer length, in the summary too, and
+  no home is looked for along it, or listed as having no box.
+- A reading at a turn belongs to the first leg with miles that has it, or else to the first that has
+  it.
+- An unwritten box on an unplaced leg is offered every home on that road with the same or a like
+  surname, in the county's order, and none of those is `matched` with another box. Its only other
+  note is "this leg's miles aren't known". A written one has the notes of any written box whose
+  distance can't be measured.
+- Only for separating namesakes, every home on an unplaced leg's road also counts as standing at
+  both ends of the leg. That makes it a nearer rival, and never a nearer choice.
+- `--miles` prints each road as the turns have it, with no ' before a formula and no � for a control
+  character, since either could make it another road when it's given back.
