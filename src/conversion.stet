@@ -15,6 +15,7 @@ pub type Doubt =
   | off_route
   | out_of_order
   | implausible_leg
+  | unplaced_leg
 
 pub data Stop {
   mailbox: Mailbox,
@@ -68,6 +69,13 @@ pub fn convert(survey: Survey) -> List<Stop> {
           and survey.is_within(box, true_home, survey.tolerance) {
         result[box].home == true_home
       }
+    }
+  }
+
+  // Nothing is guessed on a leg whose miles aren't known.
+  claim every box in 0..result.size {
+    if survey.unplaced_leg(box) is not none {
+      result[box].home == survey.boxes[box].mailbox.written_home
     }
   }
 
@@ -143,7 +151,8 @@ spec fn has_sound_reading(survey: Survey, box: Size) -> Bool {
 
   place = survey.boxes[box].place else return false
   leg = survey.route.legs.get(place.leg) else return false
-  by_county = miles.between(leg.from_mile, leg.to_mile)
+  span = leg.span else return false
+  by_county = miles.between(span.from_mile, span.to_mile)
   by_odometer = leg.odometer_end - leg.odometer_start
   (miles.between(by_county, by_odometer) - 0.2) * 10 <= by_county and is_in_order(survey, box)
 }
@@ -272,6 +281,7 @@ fn family_elsewhere(survey: Survey, box: Size, has_box: [Bool]) -> Doubt? {
 fn reading_doubts(survey: Survey, box: Size) -> List<Doubt> {
   claim result.is_empty() == has_sound_reading(survey, box)
 
+  if survey.unplaced_leg(box) is not none { return [:unplaced_leg] }
   place = survey.boxes[box].place else return [:off_route]
 
   // When two readings run backward there's no telling which is wrong, so both are marked.

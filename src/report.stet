@@ -91,6 +91,7 @@ fn explanation(survey: Survey, stops: [Stop], stop: Stop, doubt: Doubt) -> Text 
     :off_route => "the reading is outside the route's first and last"
     :out_of_order => "the readings run backward here"
     :implausible_leg => "the odometer and the county's miles disagree on this leg"
+    :unplaced_leg => "this leg's miles aren't known"
   }
 }
 

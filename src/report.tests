@@ -60,3 +60,27 @@ test "a file can't send control characters to the terminal in the CSV, either" {
   sample = survey_of(one_way, ["\u{1b}1,1,\u{1b}Lee"], ["1000,Mill Rd,\u{1b}Ng"])
   expect not spreadsheet(sample, conversion.convert(sample)).contains("\u{1b}")
 }
+
+test "a box on an unplaced leg has one note, even where the readings run backward" {
+  route = "0,Mill Rd,0,1\n1,Oak Rd,,\n2"
+  expect notes(route, ["1,1.6,Lee", "2,1.4,Ng", "3,2.1,Roy"], ["500,Mill Rd,Lee"]) == [
+    "this leg's miles aren't known",
+    "this leg's miles aren't known",
+    "the reading is outside the route's first and last",
+  ]
+}
+
+test "a written box on an unplaced leg has its directions, and no doubts" {
+  boxes = ["1,0.2,Lee,,9 Fox Ln", "2,0.2,Lee,,9 Fox Ln", "3,0.3,Ng,,301 Oak Rd"]
+  expect notes("0,Oak Rd,,\n1", boxes, ["9,Fox Ln,Lee,200 Oak Rd", "301,Oak Rd,Ng"]) == [
+    "up the lane at 200 Oak Rd; same home as box 2",
+    "up the lane at 200 Oak Rd; same home as box 1",
+    "",
+  ]
+}
+
+test "an unplaced leg leaves no homes over, and is summed at its odometer length" {
+  sample = survey_of("0,Mill Rd,0,1\n1.1,Oak Rd,,\n3.3", [], ["500,Oak Rd,Lee"])
+  expect leftover_homes(sample, []) == ""
+  expect summary(sample, []).ends_with("ran 3.30 mi over 3.20 mi of county road.\n")
+}

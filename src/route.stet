@@ -1,23 +1,36 @@
 // The route as it was driven, and the correction of its odometer readings.
 //
 // A position is a distance from the start of the route, by the county's miles. So a road that's
-// driven twice has two positions for each spot, and a position carries on around a corner.
+// driven twice has two positions for each spot, and a position carries on around a corner. A leg
+// whose miles aren't known is unplaced. It counts at its odometer length, and passes nothing.
 import ./address { Side, Spot }
 import ./miles { Distance, Miles, Reading }
+
+// The county's miles along a road, at the two ends of a leg.
+pub data Span { from_mile: Reading, to_mile: Reading } where from_mile != to_mile
+
+pub fn Span.is_rising(self) -> Bool { @from_mile < @to_mile }
+
+pub fn Span.mile_after(self, along: Miles) -> Miles {
+  if @is_rising() { @from_mile + along } else { @from_mile - along }
+}
 
 // The drive from one turn to the next.
 pub data Leg {
   road: Text,
   road_key: Text,
-  from_mile: Reading,  // These two are the county's miles along the road.
-  to_mile: Reading,
+  span: Span?,  // none if the leg is unplaced
   odometer_start: Reading,
   odometer_end: Reading,
-} where from_mile != to_mile, odometer_start <= odometer_end
+} where odometer_start <= odometer_end
 
-pub fn Leg.is_rising(self) -> Bool { @from_mile < @to_mile }
+// A reading at a turn is on both of the legs that meet there.
+pub fn Leg.has(self, odometer: Reading) -> Bool { @odometer_start <= odometer <= @odometer_end }
 
-pub fn Leg.length(self) -> Miles { (@to_mile - @from_mile).abs() }
+pub fn Leg.length(self) -> Miles {
+  span = @span else return @odometer_length()
+  (span.to_mile - span.from_mile).abs()
+}
 
 pub fn Leg.odometer_length(self) -> Miles { @odometer_end - @odometer_start }
 
@@ -63,26 +76,36 @@ pub data Place { leg: Size, mile: Miles, position: Miles }
 pub data Route { legs: List<Leg> }
 
 // The position of a mile that's on one of the legs: the county's miles for the legs before it, and
-// then those from its own start. No odometer has a part in it.
+// then those from its own start. The odometer has no part in it, except on unplaced legs.
 pub spec fn Route.position_of(self, leg: Size, mile: Miles) -> Miles {
   require leg < @legs.size
 
-  @start_of(leg) + miles.between(@legs[leg].from_mile, mile)
+  span = @legs[leg].span else return @start_of(leg)
+  @start_of(leg) + miles.between(span.from_mile, mile)
 }
 
 spec fn Route.start_of(self, leg: Size) -> Miles {
-  @legs.first_items(leg).sum(earlier => miles.between(earlier.from_mile, earlier.to_mile))
+  @legs.first_items(leg).sum(earlier => earlier.counted_length())
+}
+
+spec fn Leg.counted_length(self) -> Miles {
+  span = @span else return @odometer_end - @odometer_start
+  miles.between(span.from_mile, span.to_mile)
 }
 
 // The mile that's nearest to this one, of those that the leg drives.
-spec fn Leg.nearest_mile(self, mile: Miles) -> Miles {
+spec fn Span.nearest_mile(self, mile: Miles) -> Miles {
   max(min(@from_mile, @to_mile), min(mile, max(@from_mile, @to_mile)))
 }
 
-// Returns none if the reading is before the route's start or after its end. A reading at a turn
-// belongs to the leg that ends there.
+pub spec fn Leg.has_miles_for(self, odometer: Reading) -> Bool {
+  @span is not none and @odometer_start <= odometer <= @odometer_end
+}
+
+// Returns none if the reading is before the route's start, after its end or only on unplaced legs.
+// A reading at a turn belongs to the first leg with miles that has it.
 pub fn Route.locate(self, odometer: Reading) -> Place? {
-  claim (result is not none) == @legs.any(leg => leg.odometer_start <= odometer <= leg.odometer_end)
+  claim (result is not none) == @legs.any(leg => leg.has_miles_for(odometer))
 
   // The mile depends on that one leg, so no error is carried past a turn.
   claim if result is some(place) {
@@ -92,19 +115,18 @@ pub fn Route.locate(self, odometer: Reading) -> Place? {
   // Pairing measures from the position, which is that same mile.
   claim if result is some(place) { place.position == @position_of(place.leg, place.mile) }
 
-  // No earlier leg has the reading.
+  // No earlier leg with miles has the reading.
   claim if result is some(place) {
-    every leg in @legs[..place.leg] { not (leg.odometer_start <= odometer <= leg.odometer_end) }
+    every leg in @legs[..place.leg] { not leg.has_miles_for(odometer) }
   }
 
   var leg_start: Miles = 0
   for index, leg in @legs {
     invariant leg_start == @start_of(index)
 
-    if leg.odometer_start <= odometer <= leg.odometer_end {
+    if leg.span is some(span) and leg.has(odometer) {
       along = leg.corrected(odometer)
-      mile = if leg.is_rising() { leg.from_mile + along } else { leg.from_mile - along }
-      return Place { leg: index, mile, position: leg_start + along }
+      return Place { leg: index, mile: span.mile_after(along), position: leg_start + along }
     }
 
     leg_start += leg.length()
@@ -114,9 +136,10 @@ pub fn Route.locate(self, odometer: Reading) -> Place? {
 }
 
 spec fn is_on_leg(mile: Miles, leg: Leg, odometer: Reading) -> Bool {
-  leg.odometer_start <= odometer <= leg.odometer_end
-    and min(leg.from_mile, leg.to_mile) <= mile <= max(leg.from_mile, leg.to_mile)
-    and (mile - leg.from_mile).abs() == leg.corrected(odometer)
+  leg.span is some(span)
+    and leg.odometer_start <= odometer <= leg.odometer_end
+    and min(span.from_mile, span.to_mile) <= mile <= max(span.from_mile, span.to_mile)
+    and (mile - span.from_mile).abs() == leg.corrected(odometer)
 }
 
 // The closest that one leg comes to a spot on its road.
@@ -126,11 +149,11 @@ pub data Pass {
   side: Side,           // as the carrier sees it
 }
 
-// Returns a pass for each leg on the spot's road.
+// Returns a pass for each leg with miles on the spot's road.
 pub fn Route.passes(self, spot: Spot) -> List<Pass> {
-  // Each leg on the road has its pass, and there are no others.
+  // Each such leg has its pass, and there are no others.
   claim every leg in 0..@legs.size {
-    if @legs[leg].road_key == spot.road_key {
+    if @legs[leg].road_key == spot.road_key and @legs[leg].span is not none {
       any pass in result { @is_pass(pass, leg, spot) }
     }
   }
@@ -143,13 +166,13 @@ pub fn Route.passes(self, spot: Spot) -> List<Pass> {
   for index, leg in @legs {
     invariant leg_start == @start_of(index)
 
-    if leg.road_key == spot.road_key {
-      along = if leg.is_rising() { spot.mile - leg.from_mile } else { leg.from_mile - spot.mile }
+    if leg.road_key == spot.road_key and leg.span is some(span) {
+      along = if span.is_rising() { spot.mile - span.from_mile } else { span.from_mile - spot.mile }
       closest = along.clamp(0, leg.length())
       passes.push(Pass {
         position: leg_start + closest,
         shortfall: (along - closest).abs(),
-        side: if leg.is_rising() { spot.side } else { address.opposite(spot.side) },
+        side: if span.is_rising() { spot.side } else { address.opposite(spot.side) },
       })
     }
 
@@ -164,10 +187,11 @@ pub fn Route.passes(self, spot: Spot) -> List<Pass> {
 pub spec fn Route.is_pass(self, pass: Pass, leg: Size, spot: Spot) -> Bool {
   if leg >= @legs.size or @legs[leg].road_key != spot.road_key { return false }
 
-  mile = @legs[leg].nearest_mile(spot.mile)
+  span = @legs[leg].span else return false
+  mile = span.nearest_mile(spot.mile)
   pass.position == @position_of(leg, mile)
     and pass.shortfall == miles.between(mile, spot.mile)
-    and (pass.side == spot.side) == (@legs[leg].from_mile < @legs[leg].to_mile)
+    and (pass.side == spot.side) == (span.from_mile < span.to_mile)
 }
 
 // The distance by road from a position to the spot that's being passed.

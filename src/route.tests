@@ -4,7 +4,11 @@ fn leg(
   odometer_start: Reading,
   odometer_end: Reading,
 ) -> Leg {
-  Leg { road: "Mill Rd", road_key: "mill rd", from_mile, to_mile, odometer_start, odometer_end }
+  Leg { ..unplaced(odometer_start, odometer_end), span: Span { from_mile, to_mile } }
+}
+
+fn unplaced(odometer_start: Reading, odometer_end: Reading) -> Leg {
+  Leg { road: "Mill Rd", road_key: "mill rd", span: none, odometer_start, odometer_end }
 }
 
 // Two miles out and back. The odometer runs a tenth fast on the way out, and a tenth slow after.
@@ -63,4 +67,18 @@ test "boxes and homes are on one scale, on legs that fall and don't start at mil
     Pass { position: 1.5, shortfall: 2.25, side: :left },
     Pass { position: 2.75, shortfall: 0, side: :right },
   ]
+}
+
+test "an unplaced leg counts at its odometer length, and passes nothing" {
+  route = Route { legs: [unplaced(10, 11.1), leg(2, 3, 11.1, 12.1)] }
+  expect route.locate(each(10, 11.099)) is none
+  expect route.locate(11.6) == Place { leg: 1, mile: 2.5, position: 1.6 }
+  expect route.passes(Spot { road_key: "mill rd", mile: 1.5, side: :left })
+    == [Pass { position: 1.1, shortfall: 0.5, side: :left }]
+}
+
+test "a reading at a turn belongs to the first leg with miles that has it" {
+  route = Route { legs: [unplaced(0, 1), unplaced(1, 1), leg(2, 3, 1, 2), unplaced(2, 3)] }
+  expect route.locate(1) == Place { leg: 2, mile: 2, position: 1 }
+  expect route.locate(2) == Place { leg: 2, mile: 3, position: 2 }
 }

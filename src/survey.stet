@@ -6,7 +6,7 @@ import ./miles { Miles, Reading }
 import ./route { Pass, Place, Route }
 import ./surnames { Likeness }
 
-// The place is none if the box's reading isn't on the route.
+// The place is none if the box's reading isn't on a leg with miles.
 pub data PlacedBox { mailbox: Mailbox, place: Place? }
 
 // Each box looks at the passes of every home in the county, so the rest of a home is kept out of
@@ -75,8 +75,14 @@ fn PlacedHome.at_lane_end(self) -> [Pass] { @passes[..@lane_end_count] }
 
 fn PlacedHome.at_address(self) -> [Pass] { @passes[@lane_end_count..] }
 
+// The leg that a box was read on, if no leg with miles has its reading.
+pub fn Survey.unplaced_leg(self, box: Size) -> Size? {
+  if @boxes[box].place is not none { return none }
+  @route.legs.find_where(leg => leg.has(@boxes[box].mailbox.odometer))
+}
+
 // The distance by road from a box to the nearest pass of a home. It's none if either is off the
-// route.
+// legs that have miles.
 pub fn Survey.gap(self, box: Size, home: Size) -> Miles? {
   claim (result is none) == (@boxes[box].place is none or @homes[home].passes.is_empty())
   claim if result is some(gap) { gap >= 0 }

@@ -1,5 +1,5 @@
 // Reads the carrier's list of turns.
-import ./route { Leg, Route }
+import ./route { Leg, Route, Span }
 import ./sheet { Mistake, Row }
 import ./spelling
 
@@ -23,12 +23,20 @@ pub fn read(text: Str) -> Route {
 fn read_leg(start: Row, end: Row) -> Leg {
   odometer_start = start.reading("odometer")
   road = start.text("road")
-  from_mile = start.reading("from")
-  to_mile = start.reading("to")
-  if from_mile == to_mile { fail start.mistake("from and to are the same mile") }
+  span = read_span(start)
 
   odometer_end = end.reading("odometer")
   if odometer_end < odometer_start { fail end.mistake("the odometer is below the last turn's") }
 
-  Leg { road, road_key: spelling.road_key(road), from_mile, to_mile, odometer_start, odometer_end }
+  Leg { road, road_key: spelling.road_key(road), span, odometer_start, odometer_end }
+}
+
+// Returns none if both miles are blank.
+fn read_span(row: Row) -> Span? {
+  if row.get("from") is none and row.get("to") is none { return none }
+
+  from_mile = row.reading("from")
+  to_mile = row.reading("to")
+  if from_mile == to_mile { fail row.mistake("from and to are the same mile") }
+  Span { from_mile, to_mile }
 }
