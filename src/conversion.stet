@@ -95,13 +95,31 @@ pub fn convert(survey: Survey) -> List<Stop> {
     }
   }
 
+  // On an unplaced leg, those are just the homes on its road that have the box's surname.
+  claim every box in 0..result.size {
+    every home in 0..survey.homes.size {
+      if survey.unplaced_leg(box) is not none {
+        result[box].choices.has(home) == is_offered_unplaced(survey, box, home)
+      }
+    }
+  }
+
+  claim every box in 0..result.size {
+    every home in 0..survey.homes.size {
+      if is_offered_unplaced(survey, box, home) {
+        every stop in result { stop.home != home or stop.status() != :matched }
+      }
+    }
+  }
+
   // Marking every stop would keep those rules, so this says when it may not.
   claim every box in 0..result.size {
     every home in 0..survey.homes.size {
       if pairing.is_clear_case(survey, box, home)
           and survey.is_within(box, home, survey.tolerance)
           and has_no_close_namesake(survey, box, home)
-          and has_sound_reading(survey, box) {
+          and has_sound_reading(survey, box)
+          and every other in 0..result.size { not is_offered_unplaced(survey, other, home) } {
         result[box].home == home and result[box].status() == :matched
       }
     }
@@ -110,7 +128,9 @@ pub fn convert(survey: Survey) -> List<Stop> {
   home_of = pairing.pair(survey)
   has_box = List.filled_by(survey.homes.size, home => home_of.has(home))
   choices = List.filled_by(home_of.size, box => {
-    if home_of[box] is none { choices_for(survey, box, has_box) } else { List<Size>() }
+    if home_of[box] is not none { return List<Size>() }
+    leg = survey.unplaced_leg(box) else return choices_for(survey, box, has_box)
+    choices_along(survey, box, leg)
   })
 
   List.filled_by(home_of.size, box => Stop {
@@ -144,8 +164,15 @@ spec fn is_family_home(survey: Survey, box: Size, home: Size) -> Bool {
   survey.is_in_reach(box, home) and survey.names_match(box, home)
 }
 
-// The reading is on the route, it's in order, and its leg's two lengths differ by no more than a
-// tenth plus 0.2 mile.
+spec fn is_offered_unplaced(survey: Survey, box: Size, home: Size) -> Bool {
+  survey.names_match(box, home)
+    and survey.boxes[box].mailbox.written_home is none
+    and survey.unplaced_leg(box) is some(leg)
+    and survey.homes[home].is_along(leg)
+}
+
+// The reading is on a leg with miles, it's in order, and its leg's two lengths differ by no more
+// than a tenth plus 0.2 mile.
 spec fn has_sound_reading(survey: Survey, box: Size) -> Bool {
   if box >= survey.boxes.size { return false }
 
@@ -198,6 +225,16 @@ fn choices_for(survey: Survey, box: Size, has_box: [Bool]) -> List<Size> {
     if likely.any(found => pairing.is_close_namesake(survey, box, found.home, home)) {
       homes.push(home)
     }
+  }
+
+  homes
+}
+
+// With no distance to go by, any home on the road that has the box's surname may be its own.
+fn choices_along(survey: Survey, box: Size, unplaced_leg: Size) -> List<Size> {
+  var homes = List<Size>()
+  for home, placed in survey.homes {
+    if placed.is_along(unplaced_leg) and survey.likeness(box, home).is_match { homes.push(home) }
   }
 
   homes

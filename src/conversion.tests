@@ -100,3 +100,23 @@ test "a leg whose length is more than drift can explain casts doubt on its boxes
   expect stops("0,Mill Rd,0,2\n3", ["1,1.5,Lee"], ["1000,Mill Rd,Lee"])[0].doubts
     == [:implausible_leg]
 }
+
+test "a box on an unplaced leg is offered its namesakes on that road, in the county's order" {
+  homes = [
+    "9000,Oak Rd,Olsen",
+    "10,Fox Ln,Olson,500 Oak Rd",
+    "500,Elm Rd,Olson",
+    "502,Oak Rd,Ng",
+    "504,Oak Rd,",
+    "400,Oak Rd,Olson,20 Elm Rd",
+  ]
+  found = stops("0,Oak Rd,,\n1,Elm Rd,,\n2", ["1,0.5,Olson", "2,0.5,", "3,1,Ng", "4,1.1,Ng"], homes)
+  expect found.map(stop => stop.choices) == [[0, 1, 5], [], [3], []]
+  expect found.map(stop => stop.status()) == [:settle, :unmatched, :settle, :unmatched]
+}
+
+test "a home that's offered to a box on an unplaced leg isn't matched with another" {
+  route = "0,Mill Rd,0,2\n2,Mill Rd,,\n4"
+  found = stops(route, ["1,1,Lee", "2,3,Lee"], ["1000,Mill Rd,Lee"])
+  expect found[0].home == 0 and found[0].doubts == [:contested(1)] and found[1].choices == [0]
+}

@@ -9,6 +9,16 @@ pub data Home {
   lane_end: Address?,  // where the home's lane meets the road, if it has one
 }
 
+// The home's place on a road, which is its lane's end if its own address is there too.
+pub fn Home.entrance_on(self, road_key: Str) -> read Address? {
+  if @lane_end is some(lane_end) and lane_end.road_key == road_key { return lane_end }
+  if @address.road_key == road_key { @address } else { none }
+}
+
+pub spec fn Home.is_on(self, road_key: Str) -> Bool {
+  @address.road_key == road_key or (@lane_end is some(lane_end) and lane_end.road_key == road_key)
+}
+
 pub type County { pub readonly homes: List<Home>, index_by_key: Map<Text, Size> }
   // Each address leads to its own home, so no two homes have one address.
   claim every index, home in @homes { @index_by_key.get(home.address.key()) == index }

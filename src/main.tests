@@ -144,11 +144,15 @@ test "a damaged file is refused, or else every box is listed" (position: u16, ne
   expect printed.find("") == boxes.size + 1
 }
 
-// Runs the command with --csv on three files, each given as its lines.
-fn run_on(route: [Str], boxes: [Str], homes: [Str]) -> CommandResult {
+// Writes the three files, each given as its lines. The first two are without their headings.
+fn write_files(route: [Str], boxes: [Str], homes: [Str]) {
   write_file("turns", "odometer,road,from,to\n{route.join("\n")}\n")
-  write_file("book", "box,odometer,surname\n{boxes.join("\n")}\n")
+  write_file("book", "box,odometer,surname,address\n{boxes.join("\n")}\n")
   write_file("county", "{homes.join("\n")}\n")
+}
+
+fn run_on(route: [Str], boxes: [Str], homes: [Str]) -> CommandResult {
+  write_files(route, boxes, homes)
   run_command("turns book county --csv")
 }
 
@@ -299,5 +303,28 @@ test "a list with two columns for the lane's end is refused" with scenarios {
       exit_code: 1,
       stderr: "readdress: county, line 1: two columns are headed lane_end\n",
     }
+  })
+}
+
+test "the list still prints when a leg is unplaced" with scenarios {
+  boxes = ["1,0.2,Baker", "2,0.4,Olson", "3,0.5,Tran", "4,0.7,Ng,700 Oak Rd", "5,1.0,Lee"]
+  homes = [
+    "number,road,surname",
+    "900,Oak Rd,Olsen",
+    "200,Oak Rd,Baker",
+    "400,Oak Rd,Olson",
+    "700,Oak Rd,Nguyen",
+    "2020,Mill Rd,Lee",
+  ]
+  with_example(() => {
+    write_files(["0,Oak Rd,,", "1,Mill Rd,2,3", "2"], boxes, homes)
+    expect run_command("turns book county --csv --tolerance 0.2") == csv_of([
+      `"1","Baker","","settle","could be 200 Oak Rd (Baker); this leg's miles aren't known"`,
+      `"2","Olson","","settle","could be 900 Oak Rd (Olsen) or 400 Oak Rd (Olson); `
+        + `this leg's miles aren't known"`,
+      "3,Tran,,unmatched,this leg's miles aren't known",
+      "4,Ng,700 Oak Rd,confirmed,",
+      "5,Lee,2020 Mill Rd,matched,",
+    ])
   })
 }

@@ -142,6 +142,39 @@ spec fn is_on_leg(mile: Miles, leg: Leg, odometer: Reading) -> Bool {
     and (mile - span.from_mile).abs() == leg.corrected(odometer)
 }
 
+// One end of an unplaced leg.
+pub data Corner { leg: Size, position: Miles }
+
+// Returns both ends of every unplaced leg.
+pub fn Route.corners(self) -> List<Corner> {
+  claim every leg in 0..@legs.size {
+    if @legs[leg].span is none {
+      (any corner in result { corner.leg == leg and corner.position == @start_of(leg) })
+        and any corner in result { corner.leg == leg and corner.position == @start_of(leg + 1) }
+    }
+  }
+
+  claim every corner in result {
+    corner.leg < @legs.size
+      and @legs[corner.leg].span is none
+      and (corner.position == @start_of(corner.leg) or corner.position == @start_of(corner.leg + 1))
+  }
+
+  var corners = List<Corner>(), leg_start: Miles = 0
+  for index, leg in @legs {
+    invariant leg_start == @start_of(index)
+
+    if leg.span is none {
+      corners.push(Corner { leg: index, position: leg_start })
+      corners.push(Corner { leg: index, position: leg_start + leg.length() })
+    }
+
+    leg_start += leg.length()
+  }
+
+  corners
+}
+
 // The closest that one leg comes to a spot on its road.
 pub data Pass {
   position: Miles,

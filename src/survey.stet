@@ -3,7 +3,7 @@ import ./address { Address, Numbering }
 import ./book { Mailbox }
 import ./county { Home }
 import ./miles { Miles, Reading }
-import ./route { Pass, Place, Route }
+import ./route { Corner, Pass, Place, Route }
 import ./surnames { Likeness }
 
 // The place is none if the box's reading isn't on a leg with miles.
@@ -13,8 +13,9 @@ pub data PlacedBox { mailbox: Mailbox, place: Place? }
 // the way, behind a pointer.
 pub data PlacedHome {
   home: Frozen<Home>,
-  passes: List<Pass>,    // those of its lane's end, if it has one, and then those of its address
-  lane_end_count: Size,  // how many of them are the lane's end's
+  passes: List<Pass>,     // those of its lane's end, if it has one, and then those of its address
+  lane_end_count: Size,   // how many of them are the lane's end's
+  corners: List<Corner>,  // the ends of the unplaced legs whose road it's on
 } where lane_end_count <= passes.size
 
 // How far a corrected reading may be from the truth.
@@ -58,17 +59,42 @@ pub fn Survey.new(
       }
   }
 
+  // It has the corners of the unplaced legs on either of those roads, and no others.
+  claim every placed in result.homes {
+    every corner: Corner {
+      placed.corners.has(corner)
+        == (driven.corners().has(corner) and placed.home.is_on(driven.legs[corner.leg].road_key))
+    }
+  }
+
+  corners = driven.corners()
   placed_boxes = boxes.map(mailbox => PlacedBox { mailbox, place: driven.locate(mailbox.odometer) })
-  placed_homes = homes.map(home => PlacedHome(home, driven, numbering))
+  placed_homes = homes.map(home => PlacedHome(home, driven, corners, numbering))
   Survey { route: driven, boxes: placed_boxes, homes: placed_homes, tolerance }
 }
 
-fn PlacedHome.new(home: Home, driven: Route, numbering: Numbering) -> PlacedHome {
+fn PlacedHome.new(
+  home: Home,
+  driven: Route,
+  corners: [Corner],
+  numbering: Numbering,
+) -> PlacedHome {
   var passes = List<Pass>()
   if home.lane_end is some(lane_end) { passes = driven.passes(numbering.spot(lane_end)) }
   lane_end_count = passes.size
   passes.append(driven.passes(numbering.spot(home.address)))
-  PlacedHome { home: Frozen.of(home), passes, lane_end_count }
+  PlacedHome {
+    home: Frozen.of(home),
+    passes,
+    lane_end_count,
+    corners: corners.filter(corner => {
+      home.entrance_on(driven.legs[corner.leg].road_key) is not none
+    }),
+  }
+}
+
+pub fn PlacedHome.is_along(self, unplaced_leg: Size) -> Bool {
+  @corners.any(corner => corner.leg == unplaced_leg)
 }
 
 fn PlacedHome.at_lane_end(self) -> [Pass] { @passes[..@lane_end_count] }
