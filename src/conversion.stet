@@ -66,7 +66,7 @@ pub fn convert(survey: Survey) -> List<Stop> {
     every true_home in 0..survey.homes.size {
       if result[box].status() == :matched
           and survey.names_match(box, true_home)
-          and survey.is_within(box, true_home, survey.tolerance) {
+          and survey.may_be_within(box, true_home, survey.tolerance) {
         result[box].home == true_home
       }
     }
@@ -155,7 +155,7 @@ spec fn has_no_close_namesake(survey: Survey, box: Size, home: Size) -> Bool {
     and survey.gap(box, home) is some(gap)
     and every other in 0..survey.homes.size {
       other == home
-        or not survey.is_within(box, other, gap + survey.tolerance)
+        or not survey.may_be_within(box, other, gap + survey.tolerance)
         or not pairing.is_namesake(survey, box, home, other)
     }
 }
@@ -220,7 +220,7 @@ fn choices_for(survey: Survey, box: Size, has_box: [Bool]) -> List<Size> {
   // A namesake that kept the box from being paired may itself be out of reach.
   var homes = likely.map(found => found.home)
   for home in 0..survey.homes.size {
-    gap = survey.gap(box, home) else continue
+    gap = survey.least_gap(box, home) else continue
     if gap > survey.reach(:same) + survey.tolerance or homes.has(home) { continue }
     if likely.any(found => pairing.is_close_namesake(survey, box, found.home, home)) {
       homes.push(home)

@@ -328,3 +328,20 @@ test "the list still prints when a leg is unplaced" with scenarios {
     ])
   })
 }
+
+test "a namesake on an unplaced leg's road is a choice near that leg" with scenarios {
+  homes = [
+    "number,road,surname",
+    "300,Mill Rd,Yoder",
+    "950,Mill Rd,Miller",
+    "1800,Oak Rd,Yoder",
+    "1200,Oak Rd,Miller",
+  ]
+  with_example(() => {
+    expect run_on(["0,Mill Rd,0,1", "1,Oak Rd,,", "3"], ["1,0.3,Yoder", "2,0.95,Miller"], homes)
+      == csv_of([
+        "1,Yoder,300 Mill Rd,matched,",
+        "2,Miller,,settle,could be 950 Mill Rd (Miller) or 1200 Oak Rd (Miller)",
+      ])
+  })
+}

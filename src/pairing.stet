@@ -94,17 +94,16 @@ pub spec fn leaves_namesakes_open(survey: Survey, home_of: [Size?]) -> Bool {
 }
 
 // Every other home whose surname is the same as or like this one's, or the box's, is farther from
-// the box by more than the tolerance, unless it's off the route or the carrier has already given it
-// a box.
+// the box by more than the tolerance, and so are its corners, unless it's off the route or the
+// carrier has already given it a box.
 spec fn stands_apart(survey: Survey, box: Size, home: Size) -> Bool {
   box < survey.boxes.size
     and home < survey.homes.size
     and survey.gap(box, home) is some(gap)
     and every other in 0..survey.homes.size {
-      if other != home
-          and is_namesake(survey, box, home, other)
-          and survey.gap(box, other) is some(other_gap) {
-        other_gap > gap + survey.tolerance or is_written_in_book(survey, other)
+      if other != home and is_namesake(survey, box, home, other) {
+        not survey.may_be_within(box, other, gap + survey.tolerance)
+          or is_written_in_book(survey, other)
       }
     }
 }
@@ -128,7 +127,7 @@ pub spec fn passes_over_no_likely_home(survey: Survey, home_of: [Size?]) -> Bool
           and home_of[box] is some(home)
           and not is_written_in_book(survey, true_home)
           and survey.names_match(box, true_home)
-          and survey.is_within(box, true_home, survey.tolerance) {
+          and survey.may_be_within(box, true_home, survey.tolerance) {
         home == true_home
       }
     }
@@ -168,7 +167,7 @@ pub spec fn is_clear_case(survey: Survey, box: Size, home: Size) -> Bool {
 // A box competes for a home if the home is, or is a namesake of, one in its reach with its surname.
 // A close namesake may be a tolerance beyond that reach.
 pub spec fn competes_for(survey: Survey, box: Size, home: Size) -> Bool {
-  survey.is_within(box, home, survey.tolerance * 4) and any near in 0..survey.homes.size {
+  survey.may_be_within(box, home, survey.tolerance * 4) and any near in 0..survey.homes.size {
     survey.is_in_reach(box, near)
       and survey.names_match(box, near)
       and is_namesake(survey, box, near, home)
@@ -259,7 +258,7 @@ fn rivals(
 // Whether another home's surname matches this one's or the box's, and distance can't separate the
 // two. The roadside has no say, since either home's box may be across the road.
 pub fn is_close_namesake(survey: Survey, box: Size, home: Size, other: Size) -> Bool {
-  other_gap = survey.gap(box, other) else return false
+  other_gap = survey.least_gap(box, other) else return false
   gap = survey.gap(box, home) else panic("a home is only considered for a box within its reach")
   if other == home or other_gap > gap + survey.tolerance { return false }
 
@@ -270,7 +269,7 @@ pub fn is_close_namesake(survey: Survey, box: Size, home: Size, other: Size) -> 
 spec fn are_close_namesakes(survey: Survey, best: Candidate, homes: [Size]) -> Bool {
   every home in homes {
     home != best.home
-      and survey.is_within(best.box, home, best.gap + survey.tolerance)
+      and survey.may_be_within(best.box, home, best.gap + survey.tolerance)
       and is_namesake(survey, best.box, best.home, home)
       and not is_written_in_book(survey, home)
   }

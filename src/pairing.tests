@@ -127,3 +127,23 @@ test "there may be no boxes, or no homes" {
   expect numbers(one_way, [], two_millers) == ""
   expect numbers(one_way, ["1,1,Miller"], []) == "-"
 }
+
+const around_oak_road = "0,Mill Rd,0,1\n1,Oak Rd,,\n3,Elm Rd,0,1\n4"
+
+test "a namesake on an unplaced leg's road may be just around either corner" {
+  namesake = each("5000,Oak Rd,Lee", "10,Fox Ln,Lee,5000 Oak Rd", "5000,Oak Rd,Lee,10 Fox Ln")
+  expect numbers(around_oak_road, ["1,0.9,Lee"], ["900,Mill Rd,Lee", namesake]) == "-"
+  expect numbers(around_oak_road, ["1,0.899,Lee"], ["899,Mill Rd,Lee", namesake]) == "899"
+  expect numbers(around_oak_road, ["1,3.1,Lee"], ["100,Elm Rd,Lee", namesake]) == "-"
+  expect numbers(around_oak_road, ["1,3.101,Lee"], ["101,Elm Rd,Lee", namesake]) == "101"
+}
+
+test "a home isn't chosen for standing at a corner, and a stranger's there is no rival" {
+  expect numbers(around_oak_road, ["1,1,Lee"], ["10,Oak Rd,Lee"]) == "-"
+  expect numbers(around_oak_road, ["1,1,"], ["1000,Mill Rd,Ng", "10,Oak Rd,Lee"]) == "1000"
+}
+
+test "nor does its corner put a home ahead of a namesake" {
+  route = "0,Elm Rd,0,1\n1,Mill Rd,0,0.1\n1.1,Mill Rd,,\n2"
+  expect numbers(route, ["1,1.1,Lee"], ["300,Mill Rd,Lee", "850,Elm Rd,Lee"]) == "-"
+}

@@ -146,6 +146,19 @@ pub proof fn gap_is_at_most_the_miles_between(
   }
 }
 
+// How near to a box a home may be, which is only for separating namesakes. A home on an unplaced
+// leg's road may be just around either of that leg's corners.
+pub fn Survey.least_gap(self, box: Size, home: Size) -> Miles? {
+  place = try @boxes[box].place
+  var least = @gap(box, home)
+  for corner in @homes[home].corners {
+    to_corner = (place.position - corner.position).abs()
+    least = min(to_corner, least else to_corner)
+  }
+
+  least
+}
+
 pub fn Survey.likeness(self, box: Size, home: Size) -> Likeness {
   @boxes[box].mailbox.surnames.likeness(@homes[home].home.surnames)
 }
@@ -192,6 +205,16 @@ pub fn Survey.roadside_penalty(self) -> Miles { @tolerance.div(2, :up) }
 
 pub spec fn Survey.is_within(self, box: Size, home: Size, distance: Miles) -> Bool {
   box < @boxes.size and home < @homes.size and @gap(box, home) is some(gap) and gap <= distance
+}
+
+// The home is within that distance of the box, or one of its corners is.
+pub spec fn Survey.may_be_within(self, box: Size, home: Size, distance: Miles) -> Bool {
+  if box >= @boxes.size or home >= @homes.size { return false }
+
+  place = @boxes[box].place else return false
+  @is_within(box, home, distance) or any corner in @homes[home].corners {
+    miles.between(place.position, corner.position) <= distance
+  }
 }
 
 pub spec fn Survey.names_match(self, box: Size, home: Size) -> Bool {
