@@ -64,3 +64,13 @@ fn read_written_home(row: Row, listed: County) -> Size? {
   written = try row.address("address")
   listed.find(written) else fail row.mistake("{written.text} isn't in the county's list")
 }
+
+// Whether the odometer falls on the way into or out of this box's row of equal readings. One
+// reading may have been copied down the row, so its boxes share the doubt.
+pub fn runs_backward<Entry>(boxes: [Entry], box: Size, reading_of: fn(Entry) -> Reading) -> Bool {
+  reading = reading_of(boxes[box])
+  before = boxes[..box].find_last_where(other => reading_of(other) != reading)
+  after = boxes[box + 1..].find_where(other => reading_of(other) != reading)
+  (before is some(earlier) and reading_of(boxes[earlier]) > reading)
+    or (after is some(later) and reading_of(boxes[box + 1 + later]) < reading)
+}

@@ -323,17 +323,10 @@ fn reading_doubts(survey: Survey, box: Size) -> List<Doubt> {
 
   // When two readings run backward there's no telling which is wrong, so both are marked.
   var doubts = List<Doubt>()
-  if runs_backward(survey, box) { doubts.push(:out_of_order) }
+  if book.runs_backward(survey.boxes, box, other => other.mailbox.odometer) {
+    doubts.push(:out_of_order)
+  }
+
   if not survey.route.legs[place.leg].is_plausible() { doubts.push(:implausible_leg) }
   doubts
-}
-
-// Whether the odometer falls on the way into or out of this box's row of equal readings. One
-// reading may have been copied down the row, so its boxes share the doubt.
-fn runs_backward(survey: Survey, box: Size) -> Bool {
-  reading = survey.boxes[box].mailbox.odometer
-  before = survey.boxes[..box].last_where(other => other.mailbox.odometer != reading)
-  after = survey.boxes[box + 1..].first_where(other => other.mailbox.odometer != reading)
-  (before is some(earlier) and earlier.mailbox.odometer > reading)
-    or (after is some(later) and later.mailbox.odometer < reading)
 }

@@ -1,28 +1,32 @@
 // Small routes for the tests of several modules. Their odometers are exact and start at 0.
 import ./address { Numbering }
-import ./book
-import ./county
+import ./book { Mailbox }
+import ./county { County }
+import ./route { Route }
 import ./survey { Survey, Tolerance }
 import ./turns
 
 pub const one_way = "0,Mill Rd,0,2\n2"
 pub const out_and_back = "0,Mill Rd,0,2\n2,Mill Rd,2,0\n4"
 
-// Each of the first three is a file without its headings.
+// These take a file without its headings.
+pub fn route_of(rows: Str) -> Route { turns.read("odometer,road,from,to\n{rows}") }
+
+pub fn county_of(rows: [Str]) -> County {
+  county.read("number,road,surname,lane_end\n{rows.join("\n")}")
+}
+
+pub fn book_of(rows: [Str], listed: County) -> List<Mailbox> {
+  book.read("box,odometer,surname,side,address\n{rows.join("\n")}", listed)
+}
+
 pub fn survey_of(
-  route: Str,
+  driven: Str,
   boxes: [Str],
   homes: [Str],
   numbering: Numbering = Numbering {},
   tolerance: Tolerance = survey.default_tolerance,
 ) -> Survey {
-  listed = county.read("number,road,surname,lane_end\n{homes.join("\n")}")
-  mailboxes = book.read("box,odometer,surname,side,address\n{boxes.join("\n")}", listed)
-  Survey(
-    turns.read("odometer,road,from,to\n{route}"),
-    mailboxes,
-    listed.homes,
-    numbering,
-    tolerance,
-  )
+  listed = county_of(homes)
+  Survey(route_of(driven), book_of(boxes, listed), listed.homes, numbering, tolerance)
 }
