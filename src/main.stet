@@ -8,6 +8,7 @@ import ./address
 import ./book
 import ./conversion
 import ./county
+import ./placing
 import ./report
 import ./sheet
 import ./survey { Survey }
@@ -15,7 +16,7 @@ import ./turns
 
 // Pairs a rural route's old boxes with the county's new street addresses.
 data Options {
-  turns: cli.File,  // the route's turns: odometer,road,from,to
+  turns: cli.File,  // the route's turns: odometer,road,from,to (both miles may be blank)
   book: cli.File,  // the boxes in delivery order: box,odometer,surname[,side,address]
   county: cli.File,  // the county's addresses: number,road,surname[,lane_end]
   numbers_per_mile: address.NumbersPerMile = 1000,  // how many house numbers make a mile
@@ -47,8 +48,13 @@ fn run(options: Options) {
   claim before conversion.convert(converted) {
     any book.read(_, county_list) returned mailboxes {
       converted.boxes.map(box => box.mailbox) == mailboxes
-        and converted.homes.map(placed => placed.home) == county_list.homes
+        and converted.homes.map(entry => entry.home) == county_list.homes
     }
+  }
+
+  // The route is her turns as they were read, with nothing changed but blank miles.
+  claim before conversion.convert(converted) {
+    any turns.read(_) returned as_read { placing.fills_only_blanks(as_read, converted.route) }
   }
 
   // What's laid out is that conversion, whole.
@@ -60,7 +66,8 @@ fn run(options: Options) {
   boxes = load(options.book, text => book.read(text, listed))
 
   numbering = address.Numbering { per_mile: options.numbers_per_mile, odd_side: options.odd_side }
-  laid_out = Survey(route, boxes, listed.homes, numbering, options.tolerance)
+  placed = placing.place(route, boxes, listed.homes, numbering, options.tolerance)
+  laid_out = Survey(placed.route, boxes, listed.homes, numbering, options.tolerance)
   stops = conversion.convert(laid_out)
   output = if options.csv {
     report.spreadsheet(laid_out, stops)

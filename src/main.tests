@@ -139,7 +139,8 @@ test "a damaged file is refused, or else every box is listed" (position: u16, ne
   route = turns.read(files[0]) catch _ { return }
   listed = county.read(files[1]) catch _ { return }
   boxes = book.read(files[2], listed) catch _ { return }
-  laid_out = Survey(route, boxes, listed.homes)
+  placed = placing.place(route, boxes, listed.homes, address.Numbering {}, survey.default_tolerance)
+  laid_out = Survey(placed.route, boxes, listed.homes)
   printed = report.page(laid_out, conversion.convert(laid_out)).lines().map(line => Text(line))
   expect printed.find("") == boxes.size + 1
 }
@@ -155,6 +156,8 @@ fn run_on(route: [Str], boxes: [Str], homes: [Str]) -> CommandResult {
   write_files(route, boxes, homes)
   run_command("turns book county --csv")
 }
+
+fn output_of(lines: [Str]) -> CommandResult { CommandResult { stdout: "{lines.join("\n")}\n" } }
 
 fn csv_of(lines: [Str]) -> CommandResult {
   CommandResult { stdout: "box,surname,new_address,status,note\n{lines.join("\n")}\n" }
@@ -343,5 +346,51 @@ test "a namesake on an unplaced leg's road is a choice near that leg" with scena
         "1,Yoder,300 Mill Rd,matched,",
         "2,Miller,,settle,could be 950 Mill Rd (Miller) or 1200 Oak Rd (Miller)",
       ])
+  })
+}
+
+test "a blank leg's miles are worked out, and then separate its namesakes" with scenarios {
+  boxes = [
+    "1,100.22,Abbott",
+    "2,100.55,Miller",
+    "3,101.1,Baker",
+    "4,101.65,Miller",
+    "5,101.98,Clark",
+  ]
+  homes = [
+    "number,road,surname",
+    "3200,Mill Road,Abbott",
+    "3500,Mill Road,Miller",
+    "4000,Mill Road,Baker",
+    "4500,Mill Road,Miller",
+    "4800,Mill Road,Clark",
+  ]
+  with_example(() => {
+    expect run_on(["100.0,Mill Rd,,", "102.2"], boxes, homes) == csv_of([
+      "1,Abbott,3200 Mill Road,matched,",
+      "2,Miller,3500 Mill Road,matched,",
+      "3,Baker,4000 Mill Road,matched,",
+      "4,Miller,4500 Mill Road,matched,",
+      "5,Clark,4800 Mill Road,matched,",
+    ])
+  })
+}
+
+test "a road may be placed on the way out, and unplaced on the way back" with scenarios {
+  boxes = ["1,0.21,Abbott", "2,1.05,Lee", "3,1.89,Clark", "4,3.15,Lee"]
+  homes = ["number,road,surname", "200,Mill Rd,Abbott", "1000,Mill Rd,Lee", "1800,Mill Rd,Clark"]
+  with_example(() => {
+    write_files(["0,Mill Rd,,", "2.1,Mill Rd,,", "4.2"], boxes, homes)
+    expect run_command("turns book county") == output_of([
+      "   Box  Surname  New address   Status   Note",
+      "   1    Abbott   200 Mill Rd   matched",
+      "?  2    Lee      1000 Mill Rd  check    box 4 could also be this home's",
+      "   3    Clark    1800 Mill Rd  matched",
+      "?  4    Lee                    settle   could be 1000 Mill Rd (Lee), which has box 2; "
+        + "this leg's miles aren't known",
+      "",
+      "4 boxes, with 2 marked ? for the carrier.",
+      "The odometer ran 4.20 mi over 4.10 mi of county road.",
+    ])
   })
 }
