@@ -1,6 +1,6 @@
 // readdress [OPTIONS] TURNS BOOK COUNTY
 //
-// Reads the three files, and prints the conversion list.
+// Reads the three files, and prints the conversion list, or the turns with their miles.
 import cli
 import io
 import system
@@ -23,6 +23,7 @@ data Options {
   odd_side: address.Side = :left,  // the side with odd numbers, facing the higher ones
   tolerance: survey.Tolerance = survey.default_tolerance,  // how far off a corrected reading may be
   csv: Bool,  // print the list as CSV, for a spreadsheet
+  miles: Bool,  // print the turns as CSV instead, with blank miles worked out
 }
 
 Options is cli.Cli {
@@ -67,12 +68,12 @@ fn run(options: Options) {
 
   numbering = address.Numbering { per_mile: options.numbers_per_mile, odd_side: options.odd_side }
   placed = placing.place(route, boxes, listed.homes, numbering, options.tolerance)
-  laid_out = Survey(placed.route, boxes, listed.homes, numbering, options.tolerance)
-  stops = conversion.convert(laid_out)
-  output = if options.csv {
-    report.spreadsheet(laid_out, stops)
+  output = if options.miles {
+    report.turns_sheet(placed)
   } else {
-    report.page(laid_out, stops)
+    laid_out = Survey(placed.route, boxes, listed.homes, numbering, options.tolerance)
+    stops = conversion.convert(laid_out)
+    if options.csv { report.spreadsheet(laid_out, stops) } else { report.page(laid_out, stops) }
   }
 
   io.with_stdout(printer => printer(output)) catch e {

@@ -394,3 +394,90 @@ test "a road may be placed on the way out, and unplaced on the way back" with sc
     ])
   })
 }
+
+test "--miles prints her own miles, those that were worked out and the blanks" with scenarios {
+  boxes = [
+    "1,10.5,Lee", "2,11.0,Abbott", "3,11.5,Tran", "4,11.8,Olson", "5,12.0,Reed", "6,12.6,Clark",
+  ]
+  homes = [
+    "number,road,surname,lane_end",
+    "500,Mill Road,Lee",
+    "2501,Hollow Road,Abbott",
+    "601,Hollow Road,Tran",
+    "1701,Hollow Road,Olson",
+    "2301,Hollow Road,Olsen",
+    "420,Fox Lane,Reed,1501 Hollow Road",
+    "901,Hollow Road,Clark",
+  ]
+  with_example(() => {
+    write_files(["10,Mill Rd,0,1", "11,Hollow Rd,,", "13,Depot St,,", "13.4"], boxes, homes)
+    expect run_command("turns book county --miles") == output_of([
+      "odometer,road,from,to,note",
+      "10.000,Mill Rd,0.000,1.000,",
+      "11.000,Hollow Rd,2.501,0.501,3 of 4 landmarks fit",
+      "13.000,Depot St,,,unplaced",
+      "13.400,,,,",
+    ])
+  })
+}
+
+test "two addresses place a leg if they're far enough apart, and --csv is ignored" with scenarios {
+  boxes = [
+    "1,0.5,,1500 Mill Rd",
+    "2,1.5,Ng,2500 Mill Rd",
+    "3,2.5,Baker",
+    "4,3.5,Clark",
+    "5,4.4,Diaz,400 Elm Rd",
+    "6,4.6,Evans,600 Elm Rd",
+  ]
+  homes = [
+    "number,road,surname",
+    "1500,Mill Rd,Lee",
+    "2500,Mill Rd,Ng",
+    "500,Oak Rd,Baker",
+    "1500,Oak Rd,Clark",
+    "400,Elm Rd,Diaz",
+    "600,Elm Rd,Evans",
+  ]
+  with_example(() => {
+    write_files(["0,Mill Rd,,", "2,Oak Rd,,", "4,Elm Rd,,", "5"], boxes, homes)
+    expect run_command("turns book county --miles --csv") == output_of([
+      "odometer,road,from,to,note",
+      "0.000,Mill Rd,1.000,3.000,2 of 2 landmarks fit",
+      "2.000,Oak Rd,,,unplaced",
+      "4.000,Elm Rd,,,unplaced",
+      "5.000,,,,",
+    ])
+  })
+}
+
+test "miles are worked out by the county's numbering" with scenarios {
+  boxes = ["1,0.2,Abbott", "2,0.9,Baker", "3,1.7,Clark", "4,2.5,Diaz", "5,3.0,Evans", "6,3.5,Frost"]
+  homes = [
+    "number,road,surname",
+    "120,Mill Rd,Abbott",
+    "194,Mill Rd,Baker",
+    "272,Mill Rd,Clark",
+    "46,Oak Rd,Diaz",
+    "96,Oak Rd,Evans",
+    "146,Oak Rd,Frost",
+  ]
+  with_example(() => {
+    write_files(["0,Mill Rd,,", "2,Oak Rd,,", "4"], boxes, homes)
+    expect run_command("turns book county --miles --numbers-per-mile 100") == output_of([
+      "odometer,road,from,to,note",
+      "0.000,Mill Rd,0.997,3.024,3 of 3 landmarks fit",
+      "2.000,Oak Rd,0.000,1.960,3 of 3 landmarks fit",
+      "4.000,,,,",
+    ])
+  })
+}
+
+test "a leg with just one blank mile is refused" with scenarios {
+  homes = ["number,road,surname", "500,Mill Rd,Lee"]
+  with_example(() => {
+    write_files(["0,Mill Rd,,", "1,Oak Rd,0,", "2"], ["1,0.5,Lee"], homes)
+    expect run_command("turns book county --miles")
+      == CommandResult { exit_code: 1, stderr: "readdress: turns, line 3: to is blank\n" }
+  })
+}

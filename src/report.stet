@@ -1,9 +1,10 @@
-// Puts the conversion list into words.
+// Puts the conversion list, or the turns with their miles, into words.
 import csv
 import printf
 import unicode
 import ./conversion { Doubt, Status, Stop }
 import ./miles
+import ./placing { Placing }
 import ./survey { Survey }
 
 // One box's line of the list.
@@ -155,4 +156,29 @@ fn summary(survey: Survey, stops: [Stop]) -> Text {
 
   "{stops.size.with_noun("box", "boxes")}, with {doubtful} marked ? for the carrier.\n"
     + "The odometer ran {by_odometer} mi over {by_county} mi of county road.\n"
+}
+
+// The turns as CSV. It has to read back as the same route, so unlike the list it alters no cell for
+// a spreadsheet or a terminal. Its only free text is from her own turns.
+pub fn turns_sheet(placed: Placing) -> Text {
+  var writer = csv.Writer.for_programs(',', line_ending: :lf)
+  writer.write_row(["odometer", "road", "from", "to", "note"])
+  for index, leg in placed.route.legs {
+    span = leg.span else {
+      writer.write_row(["{leg.odometer_start}", leg.road, "", "", "unplaced"])
+      continue
+    }
+
+    note = if placed.proposals[index] is some(proposal) {
+      "{proposal.fit_count} of {proposal.landmark_count} landmarks fit"
+    } else {
+      ""
+    }
+
+    writer.write_row(["{leg.odometer_start}", leg.road, "{span.from_mile}", "{span.to_mile}", note])
+  }
+
+  last = placed.route.legs.last() else panic("turns with no leg are refused")
+  writer.write_row(["{last.odometer_end}", "", "", "", ""])
+  writer.take_text()
 }

@@ -1,4 +1,5 @@
-import ./samples { one_way, out_and_back, survey_of }
+import ./samples { one_way, out_and_back, route_of, survey_of }
+import ./turns
 
 fn notes(route: Str, boxes: [Str], homes: [Str]) -> List<Text> {
   sample = survey_of(route, boxes, homes)
@@ -83,4 +84,23 @@ test "an unplaced leg leaves no homes over, and is summed at its odometer length
   sample = survey_of("0,Mill Rd,0,1\n1.1,Oak Rd,,\n3.3", [], ["500,Oak Rd,Lee"])
   expect leftover_homes(sample, []) == ""
   expect summary(sample, []).ends_with("ran 3.30 mi over 3.20 mi of county road.\n")
+}
+
+fn expect_to_read_back(road: Str) {
+  cell = "\"{road.replace(`"`, `""`)}\""
+  route = route_of("0,{cell},1234.5,0\n1000,{cell},,\n999999.999") catch _ {
+    expect unicode.words(road).is_empty()
+    return
+  }
+
+  expect turns.read(turns_sheet(Placing { route, proposals: [none, none] })) == route
+}
+
+test "the printed turns read back the same, though a road looks like a formula or has marks" {
+  road = each("=A1", "-Spur", "007", "1-2", `"Old", Rd`, "Mill\u{200e} Rd", "\u{1b}Rd", "A\nB")
+  expect_to_read_back(road)
+}
+
+test "the printed turns read back the same, whatever a road is called" (road: Text) {
+  expect_to_read_back(road)
 }
