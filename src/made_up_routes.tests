@@ -202,6 +202,14 @@ fn misspelled(edit rng: random.Rng, surname: Str) -> Text {
   letters.utf8_lossy()
 }
 
+// Leaves the miles blank on about this share of the legs.
+pub fn MadeUp.blank_legs(edit self, seed: Int, share: F64) {
+  var rng = random.new(seed)
+  for edit turn in @turns[..@turns.size - 1] {
+    if rng.chance(share) { turn = "{turn.split(',').list()[..2].join(",")},," }
+  }
+}
+
 pub fn TrueHome.address(self) -> Text { "{@number} {@street}" }
 
 pub fn MadeUp.book_rows(self) -> List<Text> {
@@ -390,4 +398,38 @@ test "in a messy book, an unmarked stop is right unless its family is new" {
   expect unmarked * 100 >= total * 60
   expect wrong * 800 <= unmarked
   expect shown * 100 >= total * 98
+}
+
+test "an unwritten box that's only on unplaced legs gets no address" (seed: Int, is_fine: Bool) {
+  var made = make_up(seed, is_fine, is_messy: true)
+  made.blank_legs(seed, 0.7)
+  laid_out = made.laid_out()
+  for index, stop in conversion.convert(laid_out) {
+    reading = stop.mailbox.odometer
+    legs = laid_out.route.legs.filter(leg => leg.odometer_start <= reading <= leg.odometer_end)
+    if legs.all(leg => leg.span is none) and not made.boxes[index].is_written {
+      expect stop.home is none and stop.doubts == [:unplaced_leg]
+    }
+  }
+}
+
+test "with every leg blank, an unmarked stop is still right" {
+  is_fine = each(false, true)
+  var total = 0, unmarked = 0, shown = 0
+  for seed in 0..100 {
+    var made = make_up(seed, is_fine)
+    made.blank_legs(seed, 1.0)
+    for index, stop in conversion.convert(made.laid_out()) {
+      truth = made.boxes[index].home
+      total += 1
+      if stop.home == truth or stop.choices.has(truth) { shown += 1 }
+      if stop.status() == :matched {
+        expect stop.home == truth
+        unmarked += 1
+      }
+    }
+  }
+
+  expect unmarked * 100 >= total * 50
+  expect shown * 100 >= total * 95
 }

@@ -66,6 +66,10 @@ fn printed_lines(made: MadeUp, format_option: Str) -> List<Text> {
   write_file("turns", "odometer,road,from,to\n{made.turns.join("\n")}")
   write_file("book", "box,odometer,surname,side,address\n{made.book_rows().join("\n")}")
   write_file("county", "number,road,surname,lane_end\n{made.county_rows().join("\n")}")
+  run_with_options(made, format_option)
+}
+
+fn run_with_options(made: MadeUp, format_option: Str) -> List<Text> {
   options = "--numbers-per-mile {made.numbering.per_mile} --odd-side {made.numbering.odd_side.name}"
     + " --tolerance {made.tolerance}{format_option}"
   ran = run_command("turns book county {options}")
@@ -479,5 +483,16 @@ test "a leg with just one blank mile is refused" with scenarios {
     write_files(["0,Mill Rd,,", "1,Oak Rd,0,", "2"], ["1,0.5,Lee"], homes)
     expect run_command("turns book county --miles")
       == CommandResult { exit_code: 1, stderr: "readdress: turns, line 3: to is blank\n" }
+  })
+}
+
+test "the turns that --miles prints give the same list" (seed: Int, is_fine: Bool) with scenarios {
+  var made = make_up(seed, is_fine, is_messy: true)
+  made.blank_legs(seed, 0.7)
+  scenarios.run(main, autostart: false, () => {
+    page = printed_lines(made, "")
+    filled = printed_lines(made, " --miles")
+    write_file("turns", filled.join("\n"))
+    expect run_with_options(made, "") == page
   })
 }

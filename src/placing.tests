@@ -1,3 +1,4 @@
+import random
 import ./samples { book_of, county_of, route_of }
 
 // Each landmark is a reading and its home's mile.
@@ -70,4 +71,84 @@ test "her own miles stay, whatever the landmarks say" {
   driven = route_of("0,Oak Rd,0,1\n1,Oak Rd,,\n2,Elm Rd,,\n3")
   expect place(driven, boxes, listed.homes, Numbering {}, 0.1).route
     == route_of("0,Oak Rd,0,1\n1,Oak Rd,6,5\n2,Elm Rd,,\n3")
+}
+
+// A slow model of the ticket's rule, in thousandths, for a leg that starts at 0 on the odometer. It
+// lists every proposal that's good enough as (-fits, distance, first, second, from, to).
+fn modeled(length: Int, marks: [Landmark], tolerance: Int) -> List<(Int, Int, Int, Int, Int, Int)> {
+  var found = List<(Int, Int, Int, Int, Int, Int)>()
+  for first in 0..marks.size {
+    for second in first + 1..marks.size {
+      run = marks[second].odometer.units - marks[first].odometer.units
+      rise = marks[second].mile.units - marks[first].mile.units
+      if run.abs() < 3 * tolerance { continue }
+
+      ends = [0, length].map(turn => {
+        twice_offset = 2 * (turn - marks[first].odometer.units) * rise
+        max(0, marks[first].mile.units + (twice_offset + run).floor_div(2 * run))
+      })
+
+      by_county = (ends[1] - ends[0]).abs()
+      if by_county == 0 or 10 * (by_county - length).abs() > by_county + 2000 { continue }
+
+      gaps = marks.map(mark => {
+        mile = ends[0] + (ends[1] - ends[0]) * mark.odometer.units / length
+        ((mile - mark.mile.units).abs(), mark.is_written)
+      })
+
+      fits = gaps.filter(gap => gap.0 <= tolerance)
+      if 2 * fits.size > marks.size and (fits.size >= 3 or fits.count(fit => fit.1) >= 2) {
+        found.push((-fits.size, fits.sum(fit => fit.0), first, second, ends[0], ends[1]))
+      }
+    }
+  }
+
+  found
+}
+
+// Coarse steps make ties common, and a start near mile 0 makes negative miles.
+fn random_landmarks(edit rng: random.Rng, length: Int) -> List<Landmark> {
+  step = [1, 25, 100][rng.below(3)]
+  low = [0, 3000][rng.below(2)]
+  is_rising = rng.chance(0.5)
+  var marks = List<Landmark>()
+  for _ in 0..rng.below(10) {
+    odometer = rng.between(0, length / step) * step
+    spread = if rng.chance(0.2) { 1000 } else { 100 }
+    error = rng.between(-spread / step, spread / step) * step
+    mile = max(0, low + error + if is_rising { odometer } else { length - odometer })
+    marks.push(Landmark {
+      odometer: Miles.units(odometer),
+      mile: Miles.units(mile),
+      is_written: rng.chance(0.3),
+    })
+  }
+
+  marks
+}
+
+test "the best proposal is the model's" {
+  var placed_count = 0
+  for seed in 0..5000 {
+    var rng = random.new(seed)
+    length = rng.between(0, 30) * 100
+    marks = random_landmarks(edit rng, length)
+    tolerance = [50, 100][rng.below(2)]
+    leg = route_of("0,Oak Rd,,\n{Miles.units(length)}").legs[0]
+    found = best_proposal(leg, marks, Miles.units(tolerance))
+    (fits, distance, _, _, from, to) = modeled(length, marks, tolerance).min() else {
+      expect found is none
+      continue
+    }
+
+    placed_count += 1
+    expect found == Proposal {
+      span: Span { from_mile: Miles.units(from), to_mile: Miles.units(to) },
+      fit_count: -fits,
+      landmark_count: marks.size,
+      distance: Miles.units(distance),
+    }
+  }
+
+  expect 1000 < placed_count < 4000
 }

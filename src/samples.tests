@@ -2,6 +2,7 @@
 import ./address { Numbering }
 import ./book { Mailbox }
 import ./county { County }
+import ./placing
 import ./route { Route }
 import ./survey { Survey, Tolerance }
 import ./turns
@@ -28,5 +29,7 @@ pub fn survey_of(
   tolerance: Tolerance = survey.default_tolerance,
 ) -> Survey {
   listed = county_of(homes)
-  Survey(route_of(driven), book_of(boxes, listed), listed.homes, numbering, tolerance)
+  mailboxes = book_of(boxes, listed)
+  placed = placing.place(route_of(driven), mailboxes, listed.homes, numbering, tolerance)
+  Survey(placed.route, mailboxes, listed.homes, numbering, tolerance)
 }
