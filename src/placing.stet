@@ -60,11 +60,13 @@ fn work_out(
 
 // Of two that are equally good, the one from the earlier boxes is kept.
 fn best_proposal(leg: Leg, marks: [Landmark], tolerance: Tolerance) -> Proposal? {
-  var best: Proposal? = none
+  var best: Proposal? = none, tried = Set<Span>()
   for at, first in marks {
     for second in marks[at + 1..] {
       if (second.odometer - first.odometer).abs() < tolerance * 3 { continue }
       span = span_through(leg, first, second) else continue
+      if not tried.add(span) { continue }  // On a crowded leg, most pairs repeat another's miles.
+
       proposal = weigh(leg, span, marks, tolerance) else continue
       if best is some(rival) and rival.rank() <= proposal.rank() { continue }
       best = proposal

@@ -149,6 +149,9 @@ pub proof fn gap_is_at_most_the_miles_between(
 // How near to a box a home may be, which is only for separating namesakes. A home on an unplaced
 // leg's road may be just around either of that leg's corners.
 pub fn Survey.least_gap(self, box: Size, home: Size) -> Miles? {
+  // This saves measuring to most of the county.
+  if @homes[home].passes.is_empty() and @homes[home].corners.is_empty() { return none }
+
   place = try @boxes[box].place
   var least = @gap(box, home)
   for corner in @homes[home].corners {

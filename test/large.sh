@@ -36,3 +36,10 @@ function add_box(road, home, miles) {
 
 "$PROGRAM" turns.csv book.csv county.csv --csv > out
 cut -d, -f1,3,4 out | diff expected -
+
+# With every leg left blank, the miles are worked out well enough to give the same addresses.
+sed '2,$s/,[02],[02]$/,,/' turns.csv > blank.csv
+"$PROGRAM" blank.csv book.csv county.csv --miles > filled.csv
+test "$(grep -c 'landmarks fit$' filled.csv)" = 500
+"$PROGRAM" blank.csv book.csv county.csv --csv > out
+cut -d, -f1,3,4 out | diff expected -
