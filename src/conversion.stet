@@ -232,6 +232,11 @@ fn choices_for(survey: Survey, box: Size, has_box: [Bool]) -> List<Size> {
 
 // With no distance to go by, any home on the road that has the box's surname may be its own.
 fn choices_along(survey: Survey, box: Size, unplaced_leg: Size) -> List<Size> {
+  claim every home in 0..survey.homes.size {
+    result.has(home)
+      == (survey.homes[home].is_along(unplaced_leg) and survey.names_match(box, home))
+  }
+
   var homes = List<Size>()
   for home, placed in survey.homes {
     if placed.is_along(unplaced_leg) and survey.likeness(box, home).is_match { homes.push(home) }

@@ -120,3 +120,9 @@ test "a home that's offered to a box on an unplaced leg isn't matched with anoth
   found = stops(route, ["1,1,Lee", "2,3,Lee"], ["1000,Mill Rd,Lee"])
   expect found[0].home == 0 and found[0].doubts == [:contested(1)] and found[1].choices == [0]
 }
+
+test "a box isn't given a stranger's home while its namesake may be around the corner" {
+  homes = ["950,Mill Rd,Ng", "1200,Oak Rd,Lee"]
+  found = stops("0,Mill Rd,0,1\n1,Oak Rd,,\n3", ["1,0.95,Lee"], homes)
+  expect found[0].status() == :settle and found[0].choices == [0, 1]
+}

@@ -165,8 +165,13 @@ pub spec fn is_clear_case(survey: Survey, box: Size, home: Size) -> Bool {
 }
 
 // A box competes for a home if the home is, or is a namesake of, one in its reach with its surname.
-// A close namesake may be a tolerance beyond that reach.
+// A close namesake may be a tolerance beyond that reach. A home that has its surname and a corner
+// close by is a rival even to a stranger's.
 pub spec fn competes_for(survey: Survey, box: Size, home: Size) -> Bool {
+  if survey.names_match(box, home) and survey.may_be_within(box, home, survey.tolerance * 2) {
+    return true
+  }
+
   survey.may_be_within(box, home, survey.tolerance * 4) and any near in 0..survey.homes.size {
     survey.is_in_reach(box, near)
       and survey.names_match(box, near)
@@ -258,6 +263,13 @@ fn rivals(
 // Whether another home's surname matches this one's or the box's, and distance can't separate the
 // two. The roadside has no say, since either home's box may be across the road.
 pub fn is_close_namesake(survey: Survey, box: Size, home: Size, other: Size) -> Bool {
+  claim if survey.gap(box, home) is some(gap) {
+    result
+      == (other != home
+        and survey.may_be_within(box, other, gap + survey.tolerance)
+        and is_namesake(survey, box, home, other))
+  }
+
   other_gap = survey.least_gap(box, other) else return false
   gap = survey.gap(box, home) else panic("a home is only considered for a box within its reach")
   if other == home or other_gap > gap + survey.tolerance { return false }

@@ -31,6 +31,11 @@ pub data Survey {
   homes: List<PlacedHome>,
   tolerance: Tolerance,
 }
+  where every box in boxes {
+    if box.place is some(place) {
+      place.leg < route.legs.size and route.legs[place.leg].span is not none
+    }
+  }
 
 pub fn Survey.new(
   take driven: Route,
@@ -149,6 +154,10 @@ pub proof fn gap_is_at_most_the_miles_between(
 // How near to a box a home may be, which is only for separating namesakes. A home on an unplaced
 // leg's road may be just around either of that leg's corners.
 pub fn Survey.least_gap(self, box: Size, home: Size) -> Miles? {
+  claim every distance: Miles {
+    @may_be_within(box, home, distance) == (result is some(least) and least <= distance)
+  }
+
   // This saves measuring to most of the county.
   if @homes[home].passes.is_empty() and @homes[home].corners.is_empty() { return none }
 
