@@ -1,8 +1,11 @@
 // The conversion list: each box with its home, and what the carrier should look at.
+import ./address { Numbering }
 import ./book { Mailbox }
+import ./county { Home }
 import ./miles { Miles }
 import ./pairing
-import ./survey { Survey }
+import ./route { Route }
+import ./survey { Survey, Tolerance }
 
 pub type Doubt =
   | alike_surname
@@ -139,6 +142,27 @@ pub fn convert(survey: Survey) -> List<Stop> {
     choices: choices[box],
     doubts: doubts_about(survey, box, home_of[box], choices, has_box),
   })
+}
+
+// The harm of an unplaced leg would be an address that rests on miles that nobody knows. This
+// starts from the turns and the book, and so doesn't depend on how a box's leg is found.
+pub proof fn no_address_without_miles(
+  driven: Route,
+  boxes: [Mailbox],
+  homes: [Home],
+  numbering: Numbering,
+  tolerance: Tolerance,
+  box: Size,
+) {
+  require box < boxes.size and boxes[box].written_home is none
+  require every leg in driven.legs {
+    leg.span is none or not (leg.odometer_start <= boxes[box].odometer <= leg.odometer_end)
+  }
+
+  claim if Survey(driven, boxes, homes, numbering, tolerance) returns laid_out
+      and convert(laid_out) returns stops {
+    stops[box].home is none
+  }
 }
 
 spec fn is_beyond_doubt(survey: Survey, box: Size, home: Size) -> Bool {

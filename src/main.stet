@@ -58,6 +58,10 @@ fn run(options: Options) {
     any turns.read(_) returned as_read { placing.fills_only_blanks(as_read, converted.route) }
   }
 
+  claim before report.turns_sheet(shown) {
+    any turns.read(_) returned as_read { placing.fills_only_blanks(as_read, shown.route) }
+  }
+
   // What's laid out is that conversion, whole.
   claim before report.page(shown, list) { conversion.convert(shown) returned list }
   claim before report.spreadsheet(shown, list) { conversion.convert(shown) returned list }

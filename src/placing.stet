@@ -30,6 +30,18 @@ pub fn place(
 ) -> Placing {
   claim fills_only_blanks(written, result.route)
 
+  // A blank leg is only given miles that its own landmarks support, and its tally is true.
+  claim result.proposals.size == written.legs.size
+  claim every index, leg in written.legs {
+    if result.proposals[index] is some(proposal) {
+      leg.span is none
+        and result.route.legs[index].span == proposal.span
+        and is_supported(proposal, leg, landmarks.along(leg, boxes, homes, numbering), tolerance)
+    } else {
+      result.route.legs[index] == leg
+    }
+  }
+
   proposals = written.legs.map(leg => work_out(leg, boxes, homes, numbering, tolerance))
   legs = List.filled_by(proposals.size, index => {
     leg = written.legs[index]
@@ -47,6 +59,47 @@ pub spec fn fills_only_blanks(written: Route, filled: Route) -> Bool {
   }
 }
 
+// The miles agree with the odometer, and more than half of the landmarks fit them, including three,
+// or two that are written.
+spec fn is_supported(
+  proposal: Proposal,
+  leg: Leg,
+  marks: [Landmark],
+  tolerance: Tolerance,
+) -> Bool {
+  span = proposal.span
+  by_county = miles.between(span.from_mile, span.to_mile)
+  by_odometer = leg.odometer_end - leg.odometer_start
+  (miles.between(by_county, by_odometer) - 0.2) * 10 <= by_county
+    and proposal.landmark_count == marks.size
+    and proposal.fit_count == marks.count(mark => fits(mark, leg, span, tolerance))
+    and proposal.fit_count * 2 > marks.size
+    and (proposal.fit_count >= 3
+      or marks.count(mark => mark.is_written and fits(mark, leg, span, tolerance)) >= 2)
+}
+
+spec fn fits(mark: Landmark, leg: Leg, span: Span, tolerance: Tolerance) -> Bool {
+  if not (leg.odometer_start <= mark.odometer <= leg.odometer_end) { return false }
+
+  along = Leg { ..leg, span }.corrected(mark.odometer)
+  mile = if span.from_mile < span.to_mile { span.from_mile + along } else { span.from_mile - along }
+  miles.between(mile, mark.mile) <= tolerance
+}
+
+// A route that's been filled in comes back as it is, so it gives the same list.
+pub proof fn placing_again_changes_nothing(
+  written: Route,
+  boxes: [Mailbox],
+  homes: [Home],
+  numbering: Numbering,
+  tolerance: Tolerance,
+) {
+  claim if place(written, boxes, homes, numbering, tolerance) returns once
+      and place(once.route, boxes, homes, numbering, tolerance) returns twice {
+    twice.route == once.route
+  }
+}
+
 fn work_out(
   leg: Leg,
   boxes: [Mailbox],
@@ -60,6 +113,8 @@ fn work_out(
 
 // Of two that are equally good, the one from the earlier boxes is kept.
 fn best_proposal(leg: Leg, marks: [Landmark], tolerance: Tolerance) -> Proposal? {
+  claim if result is some(proposal) { is_supported(proposal, leg, marks, tolerance) }
+
   var best: Proposal? = none, tried = Set<Span>()
   for at, first in marks {
     for second in marks[at + 1..] {
@@ -97,6 +152,8 @@ fn mile_at(odometer: Reading, first: Landmark, second: Landmark) -> Miles {
 
 // Returns none if the miles disagree with the odometer, or too few landmarks fit them.
 fn weigh(leg: Leg, span: Span, marks: [Landmark], tolerance: Tolerance) -> Proposal? {
+  claim if result is some(proposal) { is_supported(proposal, leg, marks, tolerance) }
+
   proposed = Leg { ..leg, span }
   if not proposed.is_plausible() { return none }
 
