@@ -35,7 +35,7 @@ The odometer ran 5.90 mi over 5.40 mi of county road.
 | confirmed | The carrier wrote this address in her book. |
 | check | This is the likely address, and the note says why it's in doubt. |
 | settle | The program won't choose. The note lists the homes. |
-| unmatched | No home is near the box. |
+| unmatched | No home is near the box, or on an unplaced leg none on its road has a like surname. |
 
 Where the book's readings run backward, the boxes on both sides are marked, along with any in a row
 with them that have the same reading. A run of different wrong readings is marked only where it
@@ -52,7 +52,8 @@ drive.
 
 **Turns** has a row for the start and for each turn, including where she turns around. It gives the
 `odometer` there, the `road` that she takes, and the county's miles along that road that she drives
-`from` and `to`. A last row has only the odometer at the end.
+`from` and `to`. Those two may both be blank, but not just one. A last row has only the odometer at
+the end.
 
 **The book** has a row for each box, in delivery order: `box`, `odometer` and `surname`, which may be
 blank, or `Miller/Garcia` for a household with two. It may also have `side`, which is `L` for a box
@@ -72,6 +73,37 @@ and `Miller Farm` is like `Baker Farm`.
 A surname that's wholly `Unknown`, `N/A`, `None`, `Vacant`, `Occupant`, `Resident` or
 `Current Resident`, in capitals or not, counts as blank. It's still printed as it was written.
 
+## If you don't know the county's miles
+Leave `from` and `to` blank on any leg, and the program works them out from the leg's *landmarks*.
+A landmark is a box with an address on that road written beside it, or one whose surname is the same
+as one home's on that road and like no other's. A box where the readings run backward is never one.
+`--miles` shows what came of it:
+
+    tmp/readdress example/blank_turns.csv example/book.csv example/county.csv --miles
+
+```
+odometer,road,from,to,note
+100.000,Mill Rd,0.010,1.990,4 of 4 landmarks fit
+102.200,Hollow Rd,0.000,1.200,
+103.500,Hollow Rd,1.200,0.000,
+104.800,Mill Rd,,,unplaced
+105.900,,,,
+```
+
+The first leg was worked out, and now acts just as if you'd written those miles. The next two are
+your own. You can save this under a new name, fill in more, and use it as your turns. Unchanged, it
+gives the very same list.
+
+**A leg with few landmarks needs its miles, or two addresses, from you.** More than half of its
+landmarks have to fit one steady rate, to within the tolerance. Those have to include three, or two
+with written addresses, and the rate comes from two that are read at least three tolerances apart.
+So write addresses near the two ends of the leg.
+
+Until then the leg is *unplaced*, and counts at its odometer length. Its boxes get only the
+addresses that you wrote. The rest are offered the homes on that road with the same or a like
+surname, with the note "this leg's miles aren't known". A box near either end of the leg is left to
+you too, if it has a namesake anywhere on that road.
+
 ## Options
 | Option | Default | |
 |-|-|-|
@@ -79,14 +111,15 @@ A surname that's wholly `Unknown`, `N/A`, `None`, `Vacant`, `Occupant`, `Residen
 | `--odd-side left` or `right` | left | The side with odd numbers, facing the higher ones. |
 | `--tolerance MILES` | 0.1 | How far off a corrected reading may be. Lower it for finer readings. |
 | `--csv` | | Prints only the list, as CSV. |
+| `--miles` | | Prints the turns as CSV in place of the list, with or without `--csv`. |
 
 The CSV is UTF-8 with no byte-order mark, so Excel may garble a name such as Muñoz if you
 double-click the file. Open it by Data > From Text/CSV instead, and set File Origin to
 "65001: Unicode (UTF-8)".
 
-It exits with 0 when it prints a list, even one with marks, 1 for a mistake in a file, 2 for a wrong
-option or a file that can't be read, and 3 if the output couldn't be written. A closed pipe, as with
-`| head`, ends it quietly with 141.
+It exits with 0 when it prints the turns or a list, even one with marks, 1 for a mistake in a file,
+2 for a wrong option or a file that can't be read, and 3 if the output couldn't be written. A closed
+pipe, as with `| head`, ends it quietly with 141.
 
 ## What's proved, and what's only tested
 These are proved for every run that prints a list. A box's *reach* is the tolerance, or three times
@@ -98,19 +131,31 @@ that for a home whose surname is the same or alike.
   homes have one address.
 - Two boxes get one home only if the carrier wrote its address beside both.
 
-**Distance**
+**Blank legs**
+- Miles that the carrier wrote are never changed, in the list or by `--miles`, and nor are a leg's
+  road and readings.
+- Miles that were worked out agree with the odometer, and enough of the landmarks that were found
+  fit them, as above. Finding the landmarks, and choosing among such miles, are only tested.
+- Working out a route that's already been filled in changes nothing. That the printed turns read
+  back as that route is only tested.
+- An unwritten box gets no address unless a leg with miles has its reading.
+- An unwritten box on an unplaced leg is offered just the homes on that road with a surname like its
+  own, and none of those is `matched` with another box.
+
+**Distance**, on the legs with miles, whether written or worked out
 - A corrected reading stays between its two turns, and no other leg's readings move it. Drift at a
-  steady rate is undone exactly, if the readings are exact.
+  steady rate is undone exactly, if the readings and the leg's miles are exact.
 - A home is looked for at the mile and on the side that its number gives, at those of its lane's end
   if it has one, and nowhere else.
 - Boxes and homes are measured on one scale, the county's miles along the route, to the nearest pass
   of either place. A box on the road of either is never taken to be farther from the home than their
-  miles are apart.
+  miles are apart. An unplaced leg counts at its odometer length.
 
 **Choosing a home**
 - When the program chooses a home, every namesake is farther from the box by more than the
   tolerance, apart from those off the route or already written in the book. A namesake's surname is
-  the same as or like that home's, or the box's.
+  the same as or like that home's, or the box's. One on an unplaced leg's road also counts as
+  standing at both ends of that leg, here and below.
 - So a box is never given a neighbor's home while its own is within the tolerance, has a surname
   like its own, and isn't written beside another box.
 - The chosen home is within reach, and is a stranger's only if none in reach has a like surname.
@@ -128,6 +173,8 @@ that for a home whose surname is the same or alike.
   above. That's a box and a home in reach with the same surname, where the carrier has written
   neither, every unwritten namesake is farther as above, and no other box within four times the
   tolerance of the home has a surname like the home's, or like any other home's that's like it.
+  That distance is to the ends of any unplaced leg on the home's road too. A home that's offered to
+  a box on an unplaced leg is still paired, but is marked.
 
 The proofs begin once a file has been split into rows, and end before the lines are laid out. These
 are only tested:
@@ -137,7 +184,9 @@ are only tested:
   like surnames, or one road or address
 - what's chosen outside the clear cases, such as guesses, ties and the weight of the roadside
 - which of a home's two places gives its roadside
-- the rest of an open box's choices, the notes, and the table or CSV with its `?` marks
+- that turns with no blank leg give the answers that they gave before blanks were allowed
+- the order and the rest of an open box's choices, the notes, and the table or CSV with its `?`
+  marks
 
 No proof can say that a pairing is right, so that's tested on made-up routes. They have drift, lanes,
 doubling back, roads driven either way, boxes on the left, common surnames and several numberings.
@@ -147,5 +196,6 @@ With readings in tenths:
 |-|-|-|-|-|
 | a tidy book | 8,945 | 80% | none | 99.8% |
 | misspelled and changed surnames, written addresses and second boxes | 9,958 | 62% | 6 | 98.6% |
+| a tidy book, and every leg's miles left blank | 8,945 | 53% | none | 96.3% |
 
 All six were newcomers with a neighbor's surname.

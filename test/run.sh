@@ -24,6 +24,10 @@ cp "$example/turns.csv" "$example/book.csv" "$example/county.csv" .
 expect_exit 0 "$PROGRAM" turns.csv book.csv county.csv
 diff "$example/list.txt" out
 
+cp "$example/blank_turns.csv" .
+expect_exit 0 "$PROGRAM" blank_turns.csv book.csv county.csv --miles
+diff "$example/miles.csv" out
+
 expect_exit 1 "$PROGRAM" book.csv turns.csv county.csv
 expect_text err "book.csv, line 1: there's no column headed road"
 
