@@ -1,7 +1,9 @@
 # Notes
 
 ## Open questions
-None.
+- At a turn between two roads, should a bare number always need its road? For now it's accepted if
+  just one of those roads has that number, since then there's only one address that I could mean.
+  The risk is a mistyped number that happens to be on the other road.
 
 ## Rules that must always hold
 1. Every box in my book is on the list once, in the order that I deliver it.
@@ -21,6 +23,10 @@ None.
 9. The turns that `--miles` prints, given back with the same book, county list and options, give
    the very same list.
 10. No unwritten box on an unplaced leg gets an address.
+11. A bare number that's accepted gives the very same output as the full address that it stands for,
+    and the rules for bare numbers change nothing if my book has none.
+12. A bare number is never looked for on a road that I'm not driving at its box's reading, and the
+    program never chooses between two addresses that it could mean.
 
 ## Other rules
 - Only a written address is evidence of a second box. A matching surname on both passes of a road
@@ -72,6 +78,16 @@ None.
 - Miles have at most three decimal places and six whole digits, and house numbers have at most six
   digits. An odometer that rolls over has to be written as if it hadn't.
 
+## Bare house numbers
+- A bare number is a house number and any letters, with no space, in the book's `address` column.
+  It's a home's own number, and never a lane's end.
+- Its road comes from the odometer alone, so a leg's miles make no difference, whether they're
+  written, worked out or unknown. For this, a reading at a turn is on every leg that meets there.
+- If none of those roads has the number, the message names each as my turns first spell it there.
+- Where the readings run backward, the box may really be anywhere between its own reading and the
+  nearest different one on each side, or the route's start or end if there's none. The number still
+  has to be on the road at its own reading, and on no other road that I drive in that stretch.
+
 ## Legs with blank miles
 - A leg may leave both `from` and `to` blank, but not just one. The last row is never a leg, even if
   it names a road.
@@ -92,8 +108,8 @@ None.
 - The leg then works as if I'd written those miles. Being a landmark doesn't give a box its home.
 - A leg with no such proposal is unplaced. It counts at its odometer length, in the summary too, and
   no home is looked for along it, or listed as having no box.
-- A reading at a turn belongs to the first leg with miles that has it, or else to the first that has
-  it.
+- For measuring, a reading at a turn belongs to the first leg with miles that has it, or else to the
+  first that has it.
 - An unwritten box on an unplaced leg is offered every home on that road with the same or a like
   surname, in the county's order, and none of those is `matched` with another box. Its only other
   note is "this leg's miles aren't known". A written one has the notes of any written box whose
