@@ -14,13 +14,32 @@ pub data Address {
 // Reads a number, which may have letters after it, and then a road.
 pub fn parse(text: Str) -> Address? {
   (first_word, some(road)) = text.cut(' ') else return none
-  digits_end = first_word.skip(0, digits)
-  number = try HouseNumber.of(try first_word[..digits_end].to_int())
-  suffix = first_word[digits_end..].lower_ascii()
+  number = try parse_bare(first_word)
   road_key = spelling.road_key(road)
-  if road_key.is_empty() or not suffix.bytes.all(byte => byte.is_letter()) { return none }
+  if road_key.is_empty() { return none }
 
-  Address { text, number, suffix, road_key }
+  number.on(road, road_key)
+}
+
+// A house number with no road.
+pub data BareNumber {
+  text: Text,  // as it was written, such as "1200A"
+  number: HouseNumber,
+  suffix: Text,
+}
+
+// Reads a number with nothing after it but its letters.
+pub fn parse_bare(text: Str) -> BareNumber? {
+  digits_end = text.skip(0, digits)
+  number = try HouseNumber.of(try text[..digits_end].to_int())
+  suffix = text[digits_end..].lower_ascii()
+  if not suffix.bytes.all(byte => byte.is_letter()) { return none }
+
+  BareNumber { text, number, suffix }
+}
+
+pub fn BareNumber.on(self, road: Str, road_key: Str) -> Address {
+  Address { text: "{@text} {road}", number: @number, suffix: @suffix, road_key }
 }
 
 const digits = ascii_set("0123456789")

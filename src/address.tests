@@ -5,6 +5,11 @@ expect parse(each("1200A Mill Road", "01200a  mill rd."))?.key() == "1200a mill 
 expect parse(each("", "1200", "1200 .", "Mill Rd", "-4 Mill Rd", "12.5 Mill Rd", "1000000 Mill Rd"))
   is none
 
+expect parse_bare(each("1200A", "01200a"))?.on("Mill Road", "mill rd").key() == "1200a mill rd"
+
+expect parse_bare(each("", "A", "12 A", "12 Mill Rd", "12-A", "12A3", "12.5", "+4", "1000000"))
+  is none
+
 test "a number gives the mile and the side" {
   expect spot(Numbering {}, "1201 Mill Rd")
     == Spot { road_key: "mill rd", mile: 1.201, side: :left }

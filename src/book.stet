@@ -1,7 +1,9 @@
 // The carrier's book of boxes.
 import ./address { Side }
+import ./bare_numbers
 import ./county { County }
 import ./miles { Reading }
+import ./route { Route }
 import ./sheet { Row }
 import ./surnames { Surnames }
 
@@ -16,14 +18,14 @@ pub data Mailbox {
 const required_columns: [Str] = ["box", "odometer", "surname"]
 
 // Returns the boxes in the book's order, which is the order of delivery.
-pub fn read(text: Str, listed: County) -> List<Mailbox> {
+pub fn read(text: Str, listed: County, driven: Route) -> List<Mailbox> {
   // No row is dropped, repeated or moved.
   claim if succeeds and sheet.rows(text, required_columns) returns rows {
     result.size == rows.size
       and every index, row in rows { is_read_from(result[index], row, listed) }
   }
 
-  sheet.rows(text, required_columns).map(row => read_box(row, listed))
+  sheet.rows(text, required_columns).map(row => read_box(row, listed, driven))
 }
 
 // The box has its row's number. It has a written home just when the row has an address, and that's
@@ -38,7 +40,7 @@ spec fn is_read_from(box: Mailbox, row: Row, listed: County) -> Bool {
     and listed.homes[index].address.key() == parsed.key()
 }
 
-fn read_box(row: Row, listed: County) -> Mailbox {
+fn read_box(row: Row, listed: County, driven: Route) -> Mailbox {
   claim if succeeds { is_read_from(result, row, listed) }
 
   Mailbox {
@@ -46,7 +48,7 @@ fn read_box(row: Row, listed: County) -> Mailbox {
     odometer: row.reading("odometer"),
     surnames: Surnames(row.get("surname") else ""),
     side: read_side(row),
-    written_home: read_written_home(row, listed),
+    written_home: read_written_home(row, listed, driven),
   }
 }
 
@@ -60,7 +62,14 @@ fn read_side(row: Row) -> Side {
   }
 }
 
-fn read_written_home(row: Row, listed: County) -> Size? {
+fn read_written_home(row: Row, listed: County, driven: Route) -> Size? {
+  if address.parse_bare(try row.get("address")) is some(number) {
+    odometer = row.reading("odometer")
+    return bare_numbers.find_home(number, odometer, driven, listed) catch refusal {
+      fail row.mistake(refusal.message)
+    }
+  }
+
   written = try row.address("address")
   listed.find(written) else fail row.mistake("{written.text} isn't in the county's list")
 }

@@ -43,7 +43,7 @@ test "what isn't an address is refused" {
     ..,
   }
 
-  expect read_rows("12,Fox Ln,Lee,Mill Rd") fails Mistake {
+  expect read_rows("12,Fox Ln,Lee,{each("Mill Rd", "1360")}") fails Mistake {
     line: 2,
     message: "lane_end should be like 1200 Mill Rd",
   }

@@ -3,7 +3,8 @@ import ./samples { book_of, county_of, route_of }
 // The landmarks of a leg of Oak Road that runs from 1 to 3 on the odometer.
 fn on_oak_road(boxes: [Str], homes: [Str]) -> List<Landmark> {
   listed = county_of(homes)
-  along(route_of("1,Oak Rd,,\n3").legs[0], book_of(boxes, listed), listed.homes, Numbering {})
+  driven = route_of("1,Oak Rd,,\n3")
+  along(driven.legs[0], book_of(boxes, listed, driven), listed.homes, Numbering {})
 }
 
 fn miles_of(boxes: [Str], homes: [Str]) -> List<Reading> {

@@ -47,7 +47,7 @@ fn load<T: Owned>(file: cli.File, parse: fn(Str) -> T fails sheet.Mistake) -> T 
 fn run(options: Options) {
   // What's converted is the book as it was read, with the county's list that it was read against.
   claim before conversion.convert(converted) {
-    any book.read(_, county_list) returned mailboxes {
+    any book.read(_, county_list, _) returned mailboxes {
       converted.boxes.map(box => box.mailbox) == mailboxes
         and converted.homes.map(entry => entry.home) == county_list.homes
     }
@@ -68,7 +68,7 @@ fn run(options: Options) {
 
   route = load(options.turns, text => turns.read(text))
   listed = load(options.county, text => county.read(text))
-  boxes = load(options.book, text => book.read(text, listed))
+  boxes = load(options.book, text => book.read(text, listed, route))
 
   numbering = address.Numbering { per_mile: options.numbers_per_mile, odd_side: options.odd_side }
   placed = placing.place(route, boxes, listed.homes, numbering, options.tolerance)

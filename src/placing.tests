@@ -67,8 +67,8 @@ test "the longest leg doesn't overflow" {
 
 test "her own miles stay, whatever the landmarks say" {
   listed = county_of(["5000,Oak Rd,Lee", "6000,Oak Rd,Ng"])
-  boxes = book_of(["1,0,,,5000 Oak Rd", "2,1,,,6000 Oak Rd", "3,2,,,5000 Oak Rd"], listed)
   driven = route_of("0,Oak Rd,0,1\n1,Oak Rd,,\n2,Elm Rd,,\n3")
+  boxes = book_of(["1,0,,,5000 Oak Rd", "2,1,,,6000 Oak Rd", "3,2,,,5000 Oak Rd"], listed, driven)
   expect place(driven, boxes, listed.homes, Numbering {}, 0.1).route
     == route_of("0,Oak Rd,0,1\n1,Oak Rd,6,5\n2,Elm Rd,,\n3")
 }

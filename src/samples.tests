@@ -17,8 +17,8 @@ pub fn county_of(rows: [Str]) -> County {
   county.read("number,road,surname,lane_end\n{rows.join("\n")}")
 }
 
-pub fn book_of(rows: [Str], listed: County) -> List<Mailbox> {
-  book.read("box,odometer,surname,side,address\n{rows.join("\n")}", listed)
+pub fn book_of(rows: [Str], listed: County, driven: Route) -> List<Mailbox> {
+  book.read("box,odometer,surname,side,address\n{rows.join("\n")}", listed, driven)
 }
 
 pub fn survey_of(
@@ -29,7 +29,8 @@ pub fn survey_of(
   tolerance: Tolerance = survey.default_tolerance,
 ) -> Survey {
   listed = county_of(homes)
-  mailboxes = book_of(boxes, listed)
-  placed = placing.place(route_of(driven), mailboxes, listed.homes, numbering, tolerance)
+  written = route_of(driven)
+  mailboxes = book_of(boxes, listed, written)
+  placed = placing.place(written, mailboxes, listed.homes, numbering, tolerance)
   Survey(placed.route, mailboxes, listed.homes, numbering, tolerance)
 }
