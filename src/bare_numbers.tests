@@ -4,7 +4,8 @@ import ./samples { county_of, route_of }
 fn meaning(written: Str, odometer: Reading, turns: Str, homes: [Str]) -> Text {
   number = address.parse_bare(written) else panic("the tests write bare numbers")
   listed = county_of(homes)
-  home = find_home(number, odometer, route_of(turns), listed) catch Refusal(refusal) {
+  stretch = Stretch { low: odometer, high: odometer }
+  home = find_home(number, odometer, stretch, route_of(turns), listed) catch Refusal(refusal) {
     return refusal.message
   }
 

@@ -1,6 +1,6 @@
 // The carrier's book of boxes.
 import ./address { Side }
-import ./bare_numbers
+import ./bare_numbers { Stretch }
 import ./county { County }
 import ./miles { Reading }
 import ./route { Route }
@@ -25,7 +25,11 @@ pub fn read(text: Str, listed: County, driven: Route) -> List<Mailbox> {
       and every index, row in rows { is_read_from(result[index], row, listed) }
   }
 
-  sheet.rows(text, required_columns).map(row => read_box(row, listed, driven))
+  rows = sheet.rows(text, required_columns)
+
+  // A bad reading is refused when its row is reached, so the first mistake is the one reported.
+  readings = rows.filter_map(row => miles.parse_reading(try row.get("odometer")))
+  List.filled_by(rows.size, box => read_box(rows[box], box, readings, listed, driven))
 }
 
 // The box has its row's number. It has a written home just when the row has an address, and that's
@@ -40,7 +44,7 @@ spec fn is_read_from(box: Mailbox, row: Row, listed: County) -> Bool {
     and listed.homes[index].address.key() == parsed.key()
 }
 
-fn read_box(row: Row, listed: County, driven: Route) -> Mailbox {
+fn read_box(row: Row, box: Size, readings: [Reading], listed: County, driven: Route) -> Mailbox {
   claim if succeeds { is_read_from(result, row, listed) }
 
   Mailbox {
@@ -48,7 +52,7 @@ fn read_box(row: Row, listed: County, driven: Route) -> Mailbox {
     odometer: row.reading("odometer"),
     surnames: Surnames(row.get("surname") else ""),
     side: read_side(row),
-    written_home: read_written_home(row, listed, driven),
+    written_home: read_written_home(row, box, readings, listed, driven),
   }
 }
 
@@ -62,16 +66,34 @@ fn read_side(row: Row) -> Side {
   }
 }
 
-fn read_written_home(row: Row, listed: County, driven: Route) -> Size? {
+fn read_written_home(
+  row: Row,
+  box: Size,
+  readings: [Reading],
+  listed: County,
+  driven: Route,
+) -> Size? {
   if address.parse_bare(try row.get("address")) is some(number) {
     odometer = row.reading("odometer")
-    return bare_numbers.find_home(number, odometer, driven, listed) catch refusal {
+    stretch = stretch_of(readings, box)
+    return bare_numbers.find_home(number, odometer, stretch, driven, listed) catch refusal {
       fail row.mistake(refusal.message)
     }
   }
 
   written = try row.address("address")
   listed.find(written) else fail row.mistake("{written.text} isn't in the county's list")
+}
+
+// Where the readings run backward, a box's own may be right, or it may belong between its
+// neighbors'.
+fn stretch_of(readings: [Reading], box: Size) -> Stretch {
+  own = readings[box]
+  if not runs_backward(readings, box, reading => reading) { return Stretch { low: own, high: own } }
+
+  before = readings[..box].last_where(other => other != own) else 0
+  after = readings[box + 1..].first_where(other => other != own) else miles.highest_reading
+  Stretch { low: min(own, min(before, after)), high: max(own, max(before, after)) }
 }
 
 // Whether the odometer falls on the way into or out of this box's row of equal readings. One

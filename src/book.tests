@@ -1,4 +1,4 @@
-import ./samples { one_way, route_of }
+import ./samples { county_of, one_way, route_of }
 import ./sheet { Mistake }
 
 fn read_rows(rows: Str) -> List<Mailbox> {
@@ -44,4 +44,51 @@ test "a number with anything but letters after it isn't a bare one" {
     line: 2,
     message: "address should be like 1200 Mill Rd",
   }
+}
+
+// Reads a book of these readings, with 40 beside the box at this index, and returns its address or
+// why it's refused. She drives a mile each of Mill, Oak and Elm Road, and the county has these 40s.
+fn forty_beside(box: Size, readings: [Reading], roads: [Str]) -> Text {
+  homes = roads.map(road => "40,{road}")
+  listed = county_of(homes.map(row => row[..]))
+  rows =
+    List.filled_by(readings.size, at => "1,{readings[at]},,{if at == box { "40" } else { "" }}")
+  driven = route_of("0,Mill Rd,0,1\n1,Oak Rd,,\n2,Elm Rd,0,1\n3")
+  boxes = read("box,odometer,surname,address\n{rows.join("\n")}", listed, driven) catch mistake {
+    return mistake.message
+  }
+
+  listed.homes[boxes[box].written_home else panic("40 is written")].address.text
+}
+
+const all_roads: [Str] = ["Mill Rd", "Oak Rd", "Elm Rd"]
+
+fn doubt_between(road: Str, rival: Str) -> Text {
+  "40 could be 40 {road} or 40 {rival} where the readings run backward, so write the road too"
+}
+
+test "a reading that runs backward across a turn doesn't choose a bare number's road" {
+  expect forty_beside(1, [0.2, 1.5, 0.8], all_roads) == doubt_between("Oak Rd", "Mill Rd")
+  expect forty_beside(1, [1.2, 0.5, 1.8], all_roads) == doubt_between("Mill Rd", "Oak Rd")
+  expect forty_beside(each(1, 2, 3), [0.2, 1.5, 1.5, 1.5, 0.8], all_roads)
+    == doubt_between("Oak Rd", "Mill Rd")
+}
+
+test "a first or last box that's out of order may be anywhere to that end of the route" {
+  expect forty_beside(0, [1.8, 1.5], all_roads) == doubt_between("Oak Rd", "Mill Rd")
+  expect forty_beside(1, [1.8, 1.5], all_roads) == doubt_between("Oak Rd", "Elm Rd")
+}
+
+test "a bare number is accepted among backward readings if no other road there has it" {
+  expect forty_beside(each(1, 2), [1.2, 1.6, 1.4, 1.8], all_roads) == "40 Oak Rd"
+  expect forty_beside(1, [0.2, 1.5, 0.8], ["Oak Rd", "Elm Rd"]) == "40 Oak Rd"
+}
+
+expect forty_beside(1, [0.2, 1.5, 0.8], ["Mill Rd"]) == "40 Oak Rd isn't in the county's list"
+
+expect forty_beside(1, [0.5, 1.5, 2.5, 0.5], all_roads) == "40 Oak Rd"
+
+test "the first mistake in the book is the one that's reported" {
+  expect read_rows("1,1,Lee,,30\n2,far,Ng") fails Mistake { line: 2, .. }
+  expect read_rows("1,1,Lee,,10\n2,far,Ng,,20\n3,1,Ng,,30") fails Mistake { line: 3, .. }
 }

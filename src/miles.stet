@@ -7,6 +7,8 @@ pub type Distance = Miles where it >= 0
 // What an odometer or a milepost shows. Six whole digits are all that an odometer has.
 pub type Reading = Miles where 0 <= it < 1_000_000
 
+pub const highest_reading: Reading = 999_999.999
+
 pub fn parse_reading(text: Str) -> Reading? { Reading.of(try Miles.read(text)) }
 
 pub spec fn between(first: Miles, second: Miles) -> Miles { max(first - second, second - first) }
