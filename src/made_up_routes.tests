@@ -29,6 +29,7 @@ pub data TrueBox {
   is_near_a_turn: Bool,
   has_new_surname: Bool = false,  // the family moved in after the county made its list
   is_written: Bool = false,       // the carrier wrote its true address beside it
+  is_bare: Bool = false,          // she left the road off that address
 }
 
 // The stretch of a road that the route drives, which starts after `driven` miles.
@@ -210,13 +211,26 @@ pub fn MadeUp.blank_legs(edit self, seed: Int, share: F64) {
   }
 }
 
+// Leaves the road off each written address, unless the home is up a lane, or the box is read at a
+// turn and another home has its number.
+pub fn MadeUp.leave_off_roads(edit self) {
+  for edit box in @boxes {
+    home = @homes[box.home]
+    is_in_doubt = @turns.any(turn => turn.cut(',').0 == box.reading)
+      and @homes.count(other => other.number == home.number) > 1
+    box.is_bare = box.is_written and home.lane_end.is_empty() and not is_in_doubt
+  }
+}
+
 pub fn TrueHome.address(self) -> Text { "{@number} {@street}" }
 
 pub fn MadeUp.book_rows(self) -> List<Text> {
   List.filled_by(@boxes.size, index => {
     box = @boxes[index]
     side = if box.is_on_left { "L" } else { "" }
-    written = if box.is_written { @homes[box.home].address().upper_ascii() } else { "" }
+    home = @homes[box.home]
+    in_full = if box.is_written { home.address().upper_ascii() } else { "" }
+    written = if box.is_bare { "{home.number}" } else { in_full }
     "{index + 1},{box.reading},{box.surname},{side},{written}"
   })
 }

@@ -626,3 +626,26 @@ test "a bare number that's read outside the route is refused" with scenarios {
     )
   })
 }
+
+test "bare numbers give what full addresses give" (seed: Int, is_fine: Bool) with scenarios {
+  var in_full = make_up(seed, is_fine, is_messy: true)
+  in_full.blank_legs(seed, 0.5)
+  for index, edit box in in_full.boxes {
+    if box.is_near_a_turn or index % 4 == 0 { box.is_written = true }
+  }
+
+  var bare = copy in_full
+  bare.leave_off_roads()
+  scenarios.run(main, autostart: false, () => {
+    page = printed_lines(in_full, "")
+    csv_lines = run_with_options(in_full, " --csv")
+    filled = run_with_options(in_full, " --miles")
+    expect printed_lines(bare, "") == page
+    expect run_with_options(bare, " --csv") == csv_lines
+    expect run_with_options(bare, " --miles") == filled
+
+    // Writing in the miles doesn't move a number to another road.
+    write_file("turns", filled.join("\n"))
+    expect run_with_options(bare, "") == page
+  })
+}

@@ -43,3 +43,16 @@ sed '2,$s/,[02],[02]$/,,/' turns.csv > blank.csv
 test "$(grep -c 'landmarks fit$' filled.csv)" = 500
 "$PROGRAM" blank.csv book.csv county.csv --csv > out
 cut -d, -f1,3,4 out | diff expected -
+
+# Every road has the same numbers, so a bare one is right only if its road is. A box that's read at
+# a corner keeps its road.
+awk -F, -v OFS=, '
+  FILENAME == "turns.csv" { if ($3 == "0") is_corner[$1] = 1; next }
+  FILENAME == "expected" { address[$1] = $2; next }
+  FNR == 1 { print $0, "address"; next }
+  { print $0, ($2 in is_corner) ? address[$1] : address[$1] + 0 }
+' turns.csv expected book.csv > bare.csv
+test "$(grep -vc Road bare.csv)" -gt 4500
+"$PROGRAM" blank.csv bare.csv county.csv --csv > out
+tr -d '"' < out | cut -d, -f1,3,4 > got
+sed 's/matched$/confirmed/' expected | diff - got
