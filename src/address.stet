@@ -30,6 +30,9 @@ pub data BareNumber {
 
 // Reads a number with nothing after it but its letters.
 pub fn parse_bare(text: Str) -> BareNumber? {
+  // So a full address is never taken for one.
+  claim if text.has(' ') { result is none }
+
   digits_end = text.skip(0, digits)
   number = try HouseNumber.of(try text[..digits_end].to_int())
   suffix = text[digits_end..].lower_ascii()
@@ -39,6 +42,8 @@ pub fn parse_bare(text: Str) -> BareNumber? {
 }
 
 pub fn BareNumber.on(self, road: Str, road_key: Str) -> Address {
+  claim result.number == @number and result.suffix == @suffix and result.road_key == road_key
+
   Address { text: "{@text} {road}", number: @number, suffix: @suffix, road_key }
 }
 

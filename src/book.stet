@@ -22,22 +22,35 @@ pub fn read(text: Str, listed: County, driven: Route) -> List<Mailbox> {
   // No row is dropped, repeated or moved.
   claim if succeeds and sheet.rows(text, required_columns) returns rows {
     result.size == rows.size
-      and every index, row in rows { is_read_from(result[index], row, listed) }
+      and every index, row in rows { is_read_from(result[index], row, listed, driven) }
   }
 
   rows = sheet.rows(text, required_columns)
 
   // A bad reading is refused when its row is reached, so the first mistake is the one reported.
   readings = rows.filter_map(row => miles.parse_reading(try row.get("odometer")))
-  List.filled_by(rows.size, box => read_box(rows[box], box, readings, listed, driven))
+  var boxes = List<Mailbox>()
+  for box, row in rows {
+    invariant boxes.size == box
+    invariant every index in 0..box { is_read_from(boxes[index], rows[index], listed, driven) }
+
+    boxes.push(read_box(row, box, readings, listed, driven))
+  }
+
+  boxes
 }
 
 // The box has its row's number. It has a written home just when the row has an address, and that's
-// the county's home with the address.
-spec fn is_read_from(box: Mailbox, row: Row, listed: County) -> Bool {
+// the county's home with the address, or with the bare number on the road at the box's reading.
+spec fn is_read_from(box: Mailbox, row: Row, listed: County, driven: Route) -> Bool {
   if row.get("box") != box.label { return false }
 
   written = row.get("address") else return box.written_home is none
+  if address.parse_bare(written) is some(number) {
+    return box.written_home is some(home)
+      and bare_numbers.is_only_home_at(number, box.odometer, driven, listed, home)
+  }
+
   box.written_home is some(index)
     and index < listed.homes.size
     and address.parse(written) is some(parsed)
@@ -45,7 +58,7 @@ spec fn is_read_from(box: Mailbox, row: Row, listed: County) -> Bool {
 }
 
 fn read_box(row: Row, box: Size, readings: [Reading], listed: County, driven: Route) -> Mailbox {
-  claim if succeeds { is_read_from(result, row, listed) }
+  claim if succeeds { is_read_from(result, row, listed, driven) }
 
   Mailbox {
     label: row.text("box"),

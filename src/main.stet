@@ -53,6 +53,9 @@ fn run(options: Options) {
     }
   }
 
+  // A bare number's road comes from her turns as they were read.
+  claim before book.read(_, _, driven) { turns.read(_) returned driven }
+
   // The route is her turns as they were read, with nothing changed but blank miles.
   claim before conversion.convert(converted) {
     any turns.read(_) returned as_read { placing.fills_only_blanks(as_read, converted.route) }
