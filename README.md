@@ -45,6 +45,29 @@ To settle a stop, write its address in the book's `address` column and run the c
 often narrows a neighbor's choices too. If a home really has two boxes, write its address beside
 both.
 
+The house number alone will usually do, as in `940` or `12A` with no space. It stands for that
+number on the road that you're driving at the box's reading, whether or not you wrote that leg's
+miles, and counts just as the full address does. A book may mix the two forms:
+
+```
+box,odometer,surname,address
+3,101.5,Reed,420 Fox Lane
+6,103.2,Miller,940
+```
+
+**Write the road too** when:
+- the home is up a lane that you don't drive, or on any other road than the box's. A bare number is
+  the home's own, never its lane's end, and isn't tried on another road.
+- the reading is outside the route.
+- the reading is at a turn, and more than one of the roads that meet there has that number. Turning
+  around on one road is fine.
+- the readings run backward at the box, and another road that you drive between the readings around
+  it has that number too.
+
+The program refuses the book in the last three cases, and gives the line. In the first it refuses
+only if the box's road has no such number, so take care there. The county's `lane_end` always needs
+its road.
+
 ## The three files
 Each is CSV in UTF-8, with a row of headings, no two the same. Other columns are ignored, so check
 the spelling of the optional ones. Take the turns' and the book's odometer readings on the same
@@ -129,6 +152,11 @@ that for a home whose surname is the same or alike.
 - It has one line for each row of the book, in the book's order, with that row's box number.
 - A box with a written address gets the county's home with that address, and no two of the county's
   homes have one address.
+- A box with a bare number gets the home with that number on a road that's driven at its reading,
+  and no other home has that number on such a road.
+- Looking up a bare number succeeds whenever there's such a home, unless the number is on another
+  road in the stretch where the box may be. Finding that stretch, where the readings run backward,
+  is only tested.
 - Two boxes get one home only if the carrier wrote its address beside both.
 
 **Blank legs**
@@ -185,6 +213,7 @@ are only tested:
 - what's chosen outside the clear cases, such as guesses, ties and the weight of the roadside
 - which of a home's two places gives its roadside
 - that turns with no blank leg give the answers that they gave before blanks were allowed
+- that a bare number gives the same output as its full address, and the words of a refusal
 - the order and the rest of an open box's choices, the notes, and the table or CSV with its `?`
   marks
 
