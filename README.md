@@ -145,8 +145,16 @@ It exits with 0 when it prints the turns or a list, even one with marks, 1 for a
 pipe, as with `| head`, ends it quietly with 141.
 
 ## What's proved, and what's only tested
-These are proved for every run that prints a list. A box's *reach* is the tolerance, or three times
-that for a home whose surname is the same or alike.
+The rules below are proved for every run that prints a list. In them:
+- A *like* surname is one that's the same or alike.
+- A box's *reach* is the tolerance, or three times that for a home with a like surname.
+- A *namesake* is another home with a surname like the box's, or like that of the box's home. One on
+  an unplaced leg's road also counts as standing at both ends of that leg.
+
+**The rules take names and addresses as the program reads them, and that reading is only tested.** It
+can be wrong, with no mark. Today `Miller, John/Mary` and `Baker, Tom/Mary` count as one surname. And
+a home is overlooked if its road or `lane_end` isn't recognized, as with `Oak Circle` for `Oak Cir`,
+or `1360 A Mill Rd`. REVIEWS.md has these cases.
 
 **The list**
 - It has one line for each row of the book, in the book's order, with that row's box number.
@@ -154,63 +162,62 @@ that for a home whose surname is the same or alike.
   homes have one address.
 - A box with a bare number gets the home with that number on a road that's driven at its reading,
   and no other home has that number on such a road.
-- Looking up a bare number succeeds whenever there's such a home, unless the number is on another
-  road in the stretch where the box may be. Finding that stretch, where the readings run backward,
-  is only tested.
+- If there's such a home, the number is accepted unless it's also on another road where the box may
+  really be. Working out where the box may be, from the readings around it, is only tested.
 - Two boxes get one home only if the carrier wrote its address beside both.
 
 **Blank legs**
-- Miles that the carrier wrote are never changed, in the list or by `--miles`, and nor are a leg's
-  road and readings.
-- Miles that were worked out agree with the odometer, and enough of the landmarks that were found
-  fit them, as above. Finding the landmarks, and choosing among such miles, are only tested.
-- Working out a route that's already been filled in changes nothing. That the printed turns read
-  back as that route is only tested.
+- Filling in blanks never changes miles that the carrier wrote, or a leg's road and readings.
+- Miles that were worked out agree with the odometer. More than half of the landmarks that were found
+  fit them, including three, or two with written addresses. That doesn't make them right far from
+  those landmarks. Finding the landmarks, and finding the best such miles or any at all, are only
+  tested.
+- Working out a route that's already been filled in changes nothing. That `--miles` prints that
+  route, and that it reads back the same, are only tested.
 - An unwritten box gets no address unless a leg with miles has its reading.
-- An unwritten box on an unplaced leg is offered just the homes on that road with a surname like its
-  own, and none of those is `matched` with another box.
+- An unwritten box on an unplaced leg is offered just the homes on that road with a like surname, and
+  none of those is `matched` with another box. Finding which unplaced leg a box is on is only tested.
 
 **Distance**, on the legs with miles, whether written or worked out
 - A corrected reading stays between its two turns, and no other leg's readings move it. Drift at a
   steady rate is undone exactly, if the readings and the leg's miles are exact.
 - A home is looked for at the mile and on the side that its number gives, at those of its lane's end
   if it has one, and nowhere else.
-- Boxes and homes are measured on one scale, the county's miles along the route, to the nearest pass
-  of either place. A box on the road of either is never taken to be farther from the home than their
-  miles are apart. An unplaced leg counts at its odometer length.
+- A box's distance from a home is in the county's miles along the route, to the nearest pass of
+  either place. An unplaced leg counts at its odometer length.
+- If a box is on the same road as one of those places, that distance is never more than the
+  difference between their miles.
 
 **Choosing a home**
 - When the program chooses a home, every namesake is farther from the box by more than the
-  tolerance, apart from those off the route or already written in the book. A namesake's surname is
-  the same as or like that home's, or the box's. One on an unplaced leg's road also counts as
-  standing at both ends of that leg, here and below.
-- So a box is never given a neighbor's home while its own is within the tolerance, has a surname
-  like its own, and isn't written beside another box.
+  tolerance, apart from those off the route or already written in the book.
+- So a box is never given a neighbor's home while its own is within the tolerance, has a like
+  surname, and isn't written beside another box.
 - The chosen home is within reach, and is a stranger's only if none in reach has a like surname.
+- A box always gets a home in reach with the same surname if all of these hold:
+  - The carrier wrote no address beside the box, and didn't write the home's beside another.
+  - Every namesake is farther by more than the tolerance, or is off the route or written in the book.
+  - No other box near the home has a surname like the home's, or like that of any home whose surname
+    is like it. Near means within four times the tolerance of the home, or of either end of an
+    unplaced leg on its road.
 
 **Marks**
 - A `matched` stop shares a surname with its home, and is within the tolerance of it. Its reading is
   on the route, in order with the nearest different reading on each side, and on a leg whose length
   drift can explain.
 - Every namesake on the route is farther from a `matched` box by more than the tolerance, even one
-  that's written in the book. So a box never goes elsewhere unmarked while a home with a surname
-  like its own is within the tolerance.
-- A box that's left open is offered every home in reach with a surname like its own, and none of
-  those is `matched` with another box.
-- A clear case is always paired, and is `matched` if its distance, reading and namesakes are as
-  above. That's a box and a home in reach with the same surname, where the carrier has written
-  neither, every unwritten namesake is farther as above, and no other box within four times the
-  tolerance of the home has a surname like the home's, or like any other home's that's like it.
-  That distance is to the ends of any unplaced leg on the home's road too. A home that's offered to
-  a box on an unplaced leg is still paired, but is marked.
+  that's written in the book. So a box never goes elsewhere unmarked while a home with a like
+  surname is within the tolerance.
+- A box that's left open is offered every home in reach with a like surname, and none of those is
+  `matched` with another box.
+- A box that always gets its home, as above, is `matched` if it meets the first two of these rules,
+  unless that home is offered to a box on an unplaced leg.
 
-The proofs begin once a file has been split into rows, and end before the lines are laid out. These
-are only tested:
-- splitting the files into rows, and reading the turns, the county's rows, the options, and a box's
-  reading, surname and side
-- finding a family name or a word for nobody, and deciding that two spellings are the same surname,
-  like surnames, or one road or address
-- what's chosen outside the clear cases, such as guesses, ties and the weight of the roadside
+**These are only tested**, along with the parts named above:
+- splitting the files into rows, and reading the turns, the county's rows, and a box's reading,
+  surname and side
+- reading the options, and passing them and the worked-out miles on to the proved code
+- what's chosen when those rules leave a choice, such as guesses, ties and the weight of the roadside
 - which of a home's two places gives its roadside
 - that turns with no blank leg give the answers that they gave before blanks were allowed
 - that a bare number gives the same output as its full address, and the words of a refusal
