@@ -82,3 +82,74 @@ These follow the rules as written, but each gave a wrong address with no mark, o
    - `Tom Smith` is `matched` to `Tom Smith` at 1060, though `Mary Smith-Jones` is at 1000.
    - `P. Rice` is `matched` to `Price` at 1000, though `Paul Rice` is at 1150.
    - `Owner`, or `Vacant.` with its period, is a surname, so a box and a home with it are `matched`.
+
+## 2027-01-09, a second look at the same program
+
+The code hasn't changed, so all of the above still stands. Cases are written as they are there.
+
+**Tried**, on the built program: crossroads, loops, detours and lanes off lanes; unit numbers;
+letters such as Đ, Ø and ß; line numbers after blank lines and CR LF; a file cut short, a link, a
+pipe and a full disk; `--miles` piped back in; and formulas in the CSV. On 12,000 random routes,
+shuffling the county's list, adding homes off the route and shifting the odometer changed no address,
+status or set of choices. Worked-out miles, open choices and `unmatched` agreed with a separate model
+written from NOTES.md, though only 150 of those routes had a leg worked out. Up to 2,000 boxes against
+50,000 homes took under 3 s, even on one blank leg or with a tolerance of 100 miles.
+
+### Bugs, worst first
+
+**4. Driving out and back from a corner hides a namesake around that corner.** Here Mill Rd, Hollow
+Rd and Oak Rd meet at one point, as the turns show.
+
+    turns:   0,Mill Rd,0,2
+             2,Hollow Rd,0,1
+             3,Hollow Rd,1,0
+             4,Oak Rd,0,1
+             5
+    book:    1,2.0,Lee
+    county:  1920,Mill Rd,Lee
+             10,Oak Rd,Lee
+
+- Right: `settle`, as it is without the trip up Hollow Rd. The homes are 0.08 and 0.01 mile from the
+  box, and SPEC.md leaves such neighbors to the carrier, on a route that doubles back.
+- Got: `1920 Mill Rd`, `matched`, with no note. The nearer home is listed as having no box.
+- A side road that she takes on the way back does the same. With the turns `0,Mill Rd,0,3`,
+  `3,Mill Rd,3,1.4`, `4.6,Fox Ln,0,1` and `5.6`, the box `1,1.4,Reed` is `matched` to the Reeds of 1480
+  Mill Rd, though the Reeds of 10 Fox Ln are nearer.
+- NOTES.md and README.md do say that distance is along the route, so this keeps their words and
+  breaks SPEC.md's. Neither warns of it.
+
+**5. A number with a lettered unit is run together, into an address that the county doesn't have.**
+
+    book:    1,1.0,Lee
+    county:  1000 Apt B,Mill Rd,Lee
+
+- Right: exit 1, as for `1000 Apt 2`, since NOTES.md refuses a number with a unit after it. If it's
+  to be allowed, the list should print it as the county wrote it.
+- Got: `1000AptB Mill Rd`, `matched`, and exit 0. `Lot C`, `Unit A` and `Rear` go the same way.
+
+### For the owner to decide
+These follow the rules as written, but each gave a wrong address with no mark.
+
+7. **Should a surname's spaces be ignored beside a first name too?** A `J. Van Dyke` box at 1.0 is
+   `matched` to `J. Van Dyke` at 1060, though `John VanDyke` is at 1000. It's `settle` if he's written
+   `John Van Dyke`. `John Mc Coy` misses `Mary McCoy` too, and `John O'Day` misses `Mary ODay`.
+8. **Is a tenth of a long leg too much to put down to drift?** The turns are `0,Mill Rd,0,6` and
+   `6.6`. The odometer is true, and the extra 0.6 is a trip up a lane near the end. `1,4.0,Miller`, at
+   the Millers' of 4000, is `matched` to the Millers of 3640.
+9. **Should a match be marked when nothing else on its leg fits?** She writes `0,Mill Rd,3,0` for
+   `0,Mill Rd,0,3`. Three of four boxes are `unmatched`, but `2,1.0,Miller`, at the Millers' of 1000,
+   is `matched` to the Millers of 2000.
+10. **Should a cluster count as one landmark?** Two boxes at one lane's end and any one other box make
+    three, with nothing to check them. The turns are `0,Mill Rd,,` and `2`, and she drives from mile 1
+    to 3. Reed and Okafor read 1.0, with a `lane_end` of `2000 Mill Rd`. A newcomer, Lee, reads 1.5, at
+    the Bakers' old home of 2500. The leg is placed backward, from 3 to 1, with "3 of 3 landmarks
+    fit", and Lee is `matched` to the Lees of 1500. With her own miles, that stop is `check`.
+11. **Should a `lane_end` on another lane be followed, or reported?** The county has
+    `420,Fox Ln,Okafor,1360 Mill Rd` and `50,Deer Trl,Reed,200 Fox Ln`. `1,1.4,Reed` is `matched` to
+    the Reeds of 1440 Mill Rd, and nothing mentions Deer Trl.
+12. **Does the county have two roads that the program takes for one?** On `E Street`, a bare `940` is
+    `confirmed` as 940 East Street. A list with number 100 on both is refused as "listed twice", even
+    if she drives neither. Two towns' Mill Rds are one road too, since a `town` column is ignored.
+13. **Should a last row that names a road be refused?** Turns that stop after `0,Mill Rd,,` and
+    `2,Hollow Rd,,` lose Hollow Rd, and exit 0. Boxes past the turn are marked, but `1,2.0,Lee,40`,
+    meant for the Lees' 40 Hollow Rd, is `confirmed` as the Abbotts' 40 Mill Rd.
