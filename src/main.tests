@@ -649,3 +649,46 @@ test "bare numbers give what full addresses give" (seed: Int, is_fine: Bool) wit
     expect run_with_options(bare, "") == page
   })
 }
+
+const past_hollow_road: [Str] = [
+  "0,Mill Rd,0,2",
+  "2,Hollow Rd,0,1",
+  "3,Hollow Rd,1,0",
+  "4,Oak Rd,0,1",
+  "5",
+]
+
+test "a side trip doesn't hide a namesake around the corner" with scenarios {
+  (on_mill, on_oak) = each((1980, 60), (1920, 10))
+  homes = [
+    "number,road,surname",
+    "{on_mill},Mill Rd,Lee",
+    "500,Hollow Rd,Tran",
+    "{on_oak},Oak Rd,Lee",
+    "500,Oak Rd,Ng",
+  ]
+  with_example(() => {
+    expect run_on(past_hollow_road, ["1,2.0,Lee", "2,2.5,Tran", "3,4.5,Ng"], homes) == csv_of([
+      "1,Lee,,settle,could be {on_mill} Mill Rd (Lee) or {on_oak} Oak Rd (Lee)",
+      "2,Tran,500 Hollow Rd,matched,",
+      "3,Ng,500 Oak Rd,matched,",
+    ])
+  })
+}
+
+test "a namesake is a rival on a side road that she only takes on the way back" with scenarios {
+  route = ["0,Mill Rd,0,3", "3,Mill Rd,3,1.4", "4.6,Fox Ln,0,1", "5.6"]
+  homes = [
+    "number,road,surname",
+    "1380,Mill Rd,Ito",
+    "1420,Mill Rd,Reed",
+    "120,Fox Ln,Reed",
+    "122,Fox Ln,Ito",
+  ]
+  with_example(() => {
+    expect run_on(route, ["1,1.4,Ito", "2,1.4,Reed"], homes) == csv_of([
+      "1,Ito,1380 Mill Rd,matched,",
+      "2,Reed,,settle,could be 1420 Mill Rd (Reed) or 120 Fox Ln (Reed)",
+    ])
+  })
+}
