@@ -11,7 +11,8 @@
    places.
 3. The program never chooses between neighbors who share a surname or a family name when distance
    can't tell them apart. It leaves them to me. Once I've written all but one, it suggests that one,
-   with a mark.
+   with a mark. No box is `matched` if a namesake, by the shortest way, is at most the tolerance
+   farther than its home.
 4. An address that I wrote beside a box is the one that it gets.
 5. A stop without a mark has the right surname at the right distance. Any guess is marked.
 6. An odometer that runs steadily fast or slow doesn't move a box, and its error isn't carried past
@@ -39,7 +40,10 @@
 - The miles may jump between one leg and the next, even on one road, since a road can loop back on
   itself. The jump is taken for a corner.
 - A home is considered for a box within the tolerance, or three times that if their surnames are the
-  same or alike. Distance is along the route, so it goes around corners.
+  same or alike. That distance is along the route, so it goes around corners.
+- Only for separating namesakes, the rival is measured by the shortest way. That's along the roads of
+  my legs with miles, either way and beyond what I drive, changing roads at any of my turns, whenever
+  I make it. An unplaced leg counts at its odometer length. This never makes a nearer choice.
 - A home with a `lane_end` has the distance and the roadside of whichever of its two places is
   nearer to the box, or of the lane's end in a tie. The note says "up the lane at" only when that
   place is the lane's end, or neither can be measured.

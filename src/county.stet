@@ -15,10 +15,6 @@ pub fn Home.entrance_on(self, road_key: Str) -> read Address? {
   if @address.road_key == road_key { @address } else { none }
 }
 
-pub spec fn Home.is_on(self, road_key: Str) -> Bool {
-  @address.road_key == road_key or (@lane_end is some(lane_end) and lane_end.road_key == road_key)
-}
-
 pub type County { pub readonly homes: List<Home>, index_by_key: Map<Text, Size> }
   // Each address leads to its own home, so no two homes have one address.
   claim every index, home in @homes { @index_by_key.get(home.address.key()) == index }

@@ -142,37 +142,51 @@ spec fn is_on_leg(mile: Miles, leg: Leg, odometer: Reading) -> Bool {
     and (mile - span.from_mile).abs() == leg.corrected(odometer)
 }
 
-// One end of an unplaced leg.
-pub data Corner { leg: Size, position: Miles }
+// One end of a leg. A turn has the number of the leg that it starts, and the route's two ends count
+// as turns.
+pub data End { leg: Size, turn: Size } where leg <= turn <= leg + 1
 
-// Returns both ends of every unplaced leg.
-pub fn Route.corners(self) -> List<Corner> {
-  claim every leg in 0..@legs.size {
-    if @legs[leg].span is none {
-      (any corner in result { corner.leg == leg and corner.position == @start_of(leg) })
-        and any corner in result { corner.leg == leg and corner.position == @start_of(leg + 1) }
-    }
-  }
+// The county's mile at an end, if its leg has miles.
+pub spec fn Route.mile_at(self, end: End) -> Reading? {
+  span = try (try @legs.get(end.leg)).span
+  if end.turn == end.leg { span.from_mile } else { span.to_mile }
+}
 
-  claim every corner in result {
-    corner.leg < @legs.size
-      and @legs[corner.leg].span is none
-      and (corner.position == @start_of(corner.leg) or corner.position == @start_of(corner.leg + 1))
-  }
+// Where the route turns onto or off a spot's road, and how far along that road the spot is.
+pub data Corner { end: End, distance: Miles }
 
-  var corners = List<Corner>(), leg_start: Miles = 0
+// Returns both ends of every leg on the spot's road.
+pub fn Route.corners(self, spot: Spot) -> List<Corner> {
+  claim every corner: Corner { result.has(corner) == @is_corner(corner, spot) }
+
+  var corners = List<Corner>()
   for index, leg in @legs {
-    invariant leg_start == @start_of(index)
+    if leg.road_key != spot.road_key { continue }
+    first = leg.span?.from_mile else spot.mile
+    last = leg.span?.to_mile else spot.mile
+    corners.push(Corner {
+      end: End { leg: index, turn: index },
+      distance: (spot.mile - first).abs(),
+    })
 
-    if leg.span is none {
-      corners.push(Corner { leg: index, position: leg_start })
-      corners.push(Corner { leg: index, position: leg_start + leg.length() })
-    }
-
-    leg_start += leg.length()
+    corners.push(Corner {
+      end: End { leg: index, turn: index + 1 },
+      distance: (spot.mile - last).abs(),
+    })
   }
 
   corners
+}
+
+// A spot on an unplaced leg's road may be anywhere, so it counts as standing at both ends.
+pub spec fn Route.is_corner(self, corner: Corner, spot: Spot) -> Bool {
+  corner.end.leg < @legs.size
+    and @legs[corner.end.leg].road_key == spot.road_key
+    and if @mile_at(corner.end) is some(mile) {
+      corner.distance == miles.between(mile, spot.mile)
+    } else {
+      corner.distance == 0
+    }
 }
 
 // The closest that one leg comes to a spot on its road.

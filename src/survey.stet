@@ -5,9 +5,13 @@ import ./county { Home }
 import ./miles { Miles, Reading }
 import ./route { Corner, Pass, Place, Route }
 import ./surnames { Likeness }
+import ./ways { RoadMap }
 
-// The place is none if the box's reading isn't on a leg with miles.
-pub data PlacedBox { mailbox: Mailbox, place: Place? }
+pub data PlacedBox {
+  mailbox: Mailbox,
+  place: Place?,          // none if its reading isn't on a leg with miles
+  to_turns: List<Miles>,  // the shortest way from its place, if it has one, to each turn
+}
 
 // Each box looks at the passes of every home in the county, so the rest of a home is kept out of
 // the way, behind a pointer.
@@ -15,7 +19,7 @@ pub data PlacedHome {
   home: Frozen<Home>,
   passes: List<Pass>,     // those of its lane's end, if it has one, and then those of its address
   lane_end_count: Size,   // how many of them are the lane's end's
-  corners: List<Corner>,  // the ends of the unplaced legs whose road it's on
+  corners: List<Corner>,  // those of both places
 } where lane_end_count <= passes.size
 
 // How far a corrected reading may be from the truth.
@@ -64,42 +68,43 @@ pub fn Survey.new(
       }
   }
 
-  // It has the corners of the unplaced legs on either of those roads, and no others.
+  // It has the corners of both places, and no others.
   claim every placed in result.homes {
     every corner: Corner {
       placed.corners.has(corner)
-        == (driven.corners().has(corner) and placed.home.is_on(driven.legs[corner.leg].road_key))
+        == (driven.is_corner(corner, numbering.spot(placed.home.address))
+          or (placed.home.lane_end is some(lane_end)
+            and driven.is_corner(corner, numbering.spot(lane_end))))
     }
   }
 
-  corners = driven.corners()
-  placed_boxes = boxes.map(mailbox => PlacedBox { mailbox, place: driven.locate(mailbox.odometer) })
-  placed_homes = homes.map(home => PlacedHome(home, driven, corners, numbering))
+  roads = RoadMap(driven)
+  placed_boxes = boxes.map(mailbox => PlacedBox(mailbox, driven, roads))
+  placed_homes = homes.map(home => PlacedHome(home, driven, numbering))
   Survey { route: driven, boxes: placed_boxes, homes: placed_homes, tolerance }
 }
 
-fn PlacedHome.new(
-  home: Home,
-  driven: Route,
-  corners: [Corner],
-  numbering: Numbering,
-) -> PlacedHome {
-  var passes = List<Pass>()
-  if home.lane_end is some(lane_end) { passes = driven.passes(numbering.spot(lane_end)) }
-  lane_end_count = passes.size
-  passes.append(driven.passes(numbering.spot(home.address)))
-  PlacedHome {
-    home: Frozen.of(home),
-    passes,
-    lane_end_count,
-    corners: corners.filter(corner => {
-      home.entrance_on(driven.legs[corner.leg].road_key) is not none
-    }),
-  }
+fn PlacedBox.new(mailbox: Mailbox, driven: Route, roads: RoadMap) -> PlacedBox {
+  place = driven.locate(mailbox.odometer)
+    else return PlacedBox { mailbox, place: none, to_turns: [] }
+  PlacedBox { mailbox, place, to_turns: roads.to_turns(place) }
 }
 
-pub fn PlacedHome.is_along(self, unplaced_leg: Size) -> Bool {
-  @corners.any(corner => corner.leg == unplaced_leg)
+fn PlacedHome.new(home: Home, driven: Route, numbering: Numbering) -> PlacedHome {
+  var passes = List<Pass>(), corners = List<Corner>()
+  if home.lane_end is some(lane_end) {
+    passes = driven.passes(numbering.spot(lane_end))
+    corners = driven.corners(numbering.spot(lane_end))
+  }
+
+  lane_end_count = passes.size
+  passes.append(driven.passes(numbering.spot(home.address)))
+  corners.append(driven.corners(numbering.spot(home.address)))
+  PlacedHome { home: Frozen.of(home), passes, lane_end_count, corners }
+}
+
+pub fn PlacedHome.is_along(self, leg: Size) -> Bool {
+  @corners.any(corner => corner.end.leg == leg)
 }
 
 fn PlacedHome.at_lane_end(self) -> [Pass] { @passes[..@lane_end_count] }
@@ -151,8 +156,8 @@ pub proof fn gap_is_at_most_the_miles_between(
   }
 }
 
-// How near to a box a home may be, which is only for separating namesakes. A home on an unplaced
-// leg's road may be just around either of that leg's corners.
+// The shortest way from a box to a home, which is only for separating namesakes. It's either
+// straight along the box's road, which the gap covers, or by one of the home's corners.
 pub fn Survey.least_gap(self, box: Size, home: Size) -> Miles? {
   claim every distance: Miles {
     @may_be_within(box, home, distance) == (result is some(least) and least <= distance)
@@ -161,11 +166,11 @@ pub fn Survey.least_gap(self, box: Size, home: Size) -> Miles? {
   // This saves measuring to most of the county.
   if @homes[home].passes.is_empty() and @homes[home].corners.is_empty() { return none }
 
-  place = try @boxes[box].place
+  if @boxes[box].place is none { return none }
   var least = @gap(box, home)
   for corner in @homes[home].corners {
-    to_corner = (place.position - corner.position).abs()
-    least = min(to_corner, least else to_corner)
+    by_corner = @boxes[box].to_turns[corner.end.turn] + corner.distance
+    least = min(by_corner, least else by_corner)
   }
 
   least
@@ -219,13 +224,13 @@ pub spec fn Survey.is_within(self, box: Size, home: Size, distance: Miles) -> Bo
   box < @boxes.size and home < @homes.size and @gap(box, home) is some(gap) and gap <= distance
 }
 
-// The home is within that distance of the box, or one of its corners is.
+// The home is within that distance of the box, along the route or by one of its corners.
 pub spec fn Survey.may_be_within(self, box: Size, home: Size, distance: Miles) -> Bool {
-  if box >= @boxes.size or home >= @homes.size { return false }
+  if box >= @boxes.size or home >= @homes.size or @boxes[box].place is none { return false }
 
-  place = @boxes[box].place else return false
   @is_within(box, home, distance) or any corner in @homes[home].corners {
-    miles.between(place.position, corner.position) <= distance
+    @boxes[box].to_turns.get(corner.end.turn) is some(to_turn)
+      and to_turn + corner.distance <= distance
   }
 }
 

@@ -11,7 +11,7 @@ awk 'BEGIN {
 
   for (road = 0; road < 5000; road++) {
     for (home = 0; home < 20; home++) {
-      printf "%d,Road %d,Family%d\n", number(home), road, family(road, home) > "county.csv"
+      printf "%d,Road %d,Family%s\n", number(home), road, family(road, home) > "county.csv"
     }
   }
 
@@ -26,11 +26,15 @@ awk 'BEGIN {
 
 function number(home) { return 40 + 99 * home }
 
-# No two neighbors have surnames that are the same or alike, even around a corner.
-function family(road, home) { return 1111 * (home + 20 * (road % 2)) }
+# No two neighbors have surnames that are the same or alike. All the roads meet at mile 0, so the
+# first few homes on each are neighbors of those on every other.
+function family(road, home) {
+  if (home < 4) return (4 * road + home) "x" (4 * road + home)
+  return 1111 * (home + 20 * (road % 2))
+}
 
 function add_box(road, home, miles) {
-  printf "%d,%.1f,Family%d\n", ++box, 1.05 * (4 * road + miles), family(road, home) > "book.csv"
+  printf "%d,%.1f,Family%s\n", ++box, 1.05 * (4 * road + miles), family(road, home) > "book.csv"
   printf "%d,%d Road %d,matched\n", box, number(home), road > "expected"
 }'
 
