@@ -1,11 +1,12 @@
 // The conversion list: each box with its home, and what the carrier should look at.
-import ./address { Numbering }
+import ./address { Address, Numbering }
 import ./book { Mailbox }
 import ./county { Home }
 import ./miles { Miles }
 import ./pairing
 import ./route { Route }
 import ./survey { Survey, Tolerance }
+import ./ways { Way }
 
 pub type Doubt =
   | alike_surname
@@ -163,6 +164,37 @@ pub proof fn no_address_without_miles(
       and convert(laid_out) returns stops {
     stops[box].home is none
   }
+}
+
+// The harm of a route that comes back on itself would be a namesake who's near the box, but far
+// along the route. This starts from the turns, and holds for every way that their roads allow.
+pub proof fn no_match_beside_a_namesake(
+  driven: Route,
+  boxes: [Mailbox],
+  homes: [Home],
+  numbering: Numbering,
+  tolerance: Tolerance,
+  box: Size,
+  rival: Size,
+  entrance: Address,
+  way: Way,
+) {
+  require box < boxes.size and rival < homes.size
+  require entrance == homes[rival].address or entrance == homes[rival].lane_end
+
+  claim if Survey(driven, boxes, homes, numbering, tolerance) returns laid_out
+      and convert(laid_out) returns stops
+      and stops[box].status() == :matched
+      and stops[box].home is some(home)
+      and rival != home
+      and laid_out.gap(box, rival) returns _
+      and pairing.is_namesake(laid_out, box, home, rival)
+      and driven.locate(boxes[box].odometer) is some(place)
+      and ways.length_to(driven, place, way, numbering.spot(entrance)) is some(length) {
+    laid_out.gap(box, home) is some(gap) and length > gap + tolerance
+  }
+
+  survey.no_way_is_overlooked(driven, boxes, homes, numbering, tolerance, box, rival, entrance, way)
 }
 
 spec fn is_beyond_doubt(survey: Survey, box: Size, home: Size) -> Bool {

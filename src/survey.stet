@@ -5,7 +5,7 @@ import ./county { Home }
 import ./miles { Miles, Reading }
 import ./route { Corner, Pass, Place, Route }
 import ./surnames { Likeness }
-import ./ways { RoadMap }
+import ./ways { RoadMap, Way }
 
 pub data PlacedBox {
   mailbox: Mailbox,
@@ -54,6 +54,10 @@ pub fn Survey.new(
   claim result.boxes.size == boxes.size and result.homes.size == homes.size
   claim every index, box in result.boxes {
     box.mailbox == boxes[index] and box.place == driven.locate(boxes[index].odometer)
+  }
+
+  claim every box in result.boxes {
+    if box.place is some(place) { ways.are_shortest(driven, place, box.to_turns) }
   }
 
   claim every index, placed in result.homes { placed.home == homes[index] }
@@ -153,6 +157,40 @@ pub proof fn gap_is_at_most_the_miles_between(
       and driven.locate(boxes[box].odometer) is some(place)
       and driven.legs[place.leg].road_key == entrance.road_key {
     found is some(gap) and 0 <= gap <= miles.between(place.mile, numbering.spot(entrance).mile)
+  }
+}
+
+// Whatever way there is from a box to a home's address or its lane's end, the home is taken to be
+// at least that near, as a rival.
+pub proof fn no_way_is_overlooked(
+  driven: Route,
+  boxes: [Mailbox],
+  homes: [Home],
+  numbering: Numbering,
+  tolerance: Tolerance,
+  box: Size,
+  home: Size,
+  entrance: Address,
+  way: Way,
+) {
+  require box < boxes.size and home < homes.size
+  require entrance == homes[home].address or entrance == homes[home].lane_end
+
+  claim if Survey(driven, boxes, homes, numbering, tolerance) returns survey
+      and survey.gap(box, home) returns _
+      and driven.locate(boxes[box].odometer) is some(place)
+      and ways.length_to(driven, place, way, numbering.spot(entrance)) is some(length) {
+    survey.may_be_within(box, home, length)
+  }
+
+  gap_is_at_most_the_miles_between(driven, boxes, homes, numbering, tolerance, box, home, entrance)
+  if way.ends.last() is some(end) {
+    spot = numbering.spot(entrance)
+    corner = Corner { end, distance: miles.between(driven.mile_at(end) else spot.mile, spot.mile) }
+    prove if Survey(driven, boxes, homes, numbering, tolerance) returns survey
+        and driven.is_corner(corner, spot) {
+      survey.homes[home].corners.has(corner)
+    }
   }
 }
 
