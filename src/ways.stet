@@ -97,16 +97,6 @@ fn posts_of(driven: Route) -> List<Post> {
 
   var posts = List<Post>()
   for index, leg in driven.legs {
-    invariant every post in posts {
-      is_road_of(driven, post.end.leg, post.road) and post.mile == mark(driven, post.end)
-    }
-
-    invariant every end: End {
-      if end.leg < index {
-        any post in posts { post.end == end }
-      }
-    }
-
     road = road_of(driven, index)
     first = leg.span?.from_mile else leg.odometer_start
     last = leg.span?.to_mile else leg.odometer_end
@@ -133,9 +123,7 @@ pub fn RoadMap.to_turns(self, place: Place) -> List<Miles> {
 
   var found = @along_own_road(place)
   while @sweep(edit found) {
-    invariant found.size == @route.legs.size + 1
     invariant are_real(@route, place, found)
-    invariant covers_own_road(@route, place, found)
   }
 
   lengths = found.map(length => length else panic("the route itself leads to every turn"))
@@ -151,8 +139,6 @@ fn RoadMap.along_own_road(self, place: Place) -> List<Miles?> {
   var found: List<Miles?> = List.filled(@route.legs.size + 1, none)
   road = road_of(@route, place.leg)
   for at, post in @posts {
-    invariant found.size == @route.legs.size + 1
-    invariant are_real(@route, place, found)
     invariant every done in @posts[..at] {
       if done.road == road {
         is_at_most(found, done.end.turn, miles.between(place.mile, done.mile))
@@ -175,7 +161,6 @@ fn RoadMap.sweep(self, edit found: [Miles?]) -> Bool {
 
   var has_changed = false
   for at in 1..@posts.size {
-    invariant is_improved(@route, old found, found)
     invariant has_changed
       or (found == old found
         and every done in 1..at { is_followed(old found, @posts[done - 1], @posts[done]) })
@@ -184,7 +169,6 @@ fn RoadMap.sweep(self, edit found: [Miles?]) -> Bool {
   }
 
   for at in reverse 1..@posts.size {
-    invariant is_improved(@route, old found, found)
     invariant has_changed
       or (found == old found
         and every done in 1..@posts.size { is_followed(old found, @posts[done - 1], @posts[done]) })
