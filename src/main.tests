@@ -692,3 +692,44 @@ test "a namesake is a rival on a side road that she only takes on the way back" 
     ])
   })
 }
+
+const open_quote =
+  `a quote isn't closed on its line, so look for a stray quote mark ("), such as a ditto`
+
+test "ditto marks in the book are refused, and lose no boxes" with scenarios {
+  boxes = ["1,0.2,Miller", `2,0.4,"`, "3,0.6,Lee", "4,0.8,Ng", `5,1.2,"`, "6,1.4,Ito"]
+  homes = [
+    "number,road,surname",
+    "200,Mill Rd,Miller",
+    "400,Mill Rd,Miller",
+    "600,Mill Rd,Lee",
+    "800,Mill Rd,Ng",
+    "1200,Mill Rd,Ng",
+    "1400,Mill Rd,Ito",
+  ]
+  with_example(() => {
+    expect run_on(along_mill_road, boxes, homes) == refusal_of("book, line 3: {open_quote}")
+  })
+}
+
+test "ditto marks in the county's list are refused, even in an ignored column" with scenarios {
+  homes = [
+    "number,road,surname,town",
+    "200,Mill Rd,Miller,Ashby",
+    "680,Mill Rd,Lee,Ashby",
+    `400,Mill Rd,Ng,"`,
+    `600,Mill Rd,Lee,"`,
+  ]
+  with_example(() => {
+    expect run_on(along_mill_road, ["1,0.6,Lee"], homes)
+      == refusal_of("county, line 4: {open_quote}")
+  })
+}
+
+test "ditto marks in the turns are refused" with scenarios {
+  route = ["0,Mill Rd,0,1", `1,",1,0`, "2,Oak Rd,0,1", `3,",1,0`, "4"]
+  with_example(() => {
+    expect run_on(route, ["1,0.6,Lee"], ["number,road,surname"])
+      == refusal_of("turns, line 3: {open_quote}")
+  })
+}
