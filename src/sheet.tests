@@ -1,3 +1,5 @@
+import random
+
 test "headings may be in any case, and cells are tidied" {
   found = rows("\u{feff}Box , Surname,Extra\r\n\r\n 7 ,\" Van \n Dyke\"\r\n,,\r\n8\r\n", ["box"])
   expect found.map(row => (row.line, row.get("box") else "-", row.get("surname") else "-"))
@@ -27,4 +29,35 @@ test "a reading has to be there, and be miles" {
     line: 4,
     message: "odometer should be miles, from 0 to 999999.999",
   }
+}
+
+// Puts up to three ditto marks in any cells of a table, along with cells that are properly quoted.
+test "each line is a row, or the file is refused at its first stray quote mark" (seed: Int) {
+  var rng = random.new(seed)
+  var cells = List.filled_by(6, line => ["a{line}", "b{line}", "c{line}"].map(cell => Text(cell)))
+  for _ in 0..rng.below(4) { cells[rng.between(1, 5)][rng.below(3)] = `"Lee, ""Al"""` }
+
+  dittoed = rng.sample([0, 1, 2, 3, 4, 5], rng.below(4))
+  for line in dittoed {
+    // A later quote on the same line would close the cell there.
+    cells[line] = ["a{line}", "b{line}", "c{line}"]
+    cells[line][rng.below(3)] = `"`
+  }
+
+  // Each line is followed by a blank one.
+  ending = if rng.chance(0.5) { "\n" } else { "\r\n" }
+  text = cells.map(line => line.join(",")).join(ending.repeat(2)) + ending.repeat(rng.below(2))
+  found = rows(text, []) catch mistake {
+    first = dittoed.min() else panic("a table with no stray mark was refused")
+    expect mistake.line == 2 * first + 1 and mistake.message.contains("quote mark")
+    return
+  }
+
+  expect dittoed.is_empty() and found.map(row => row.line) == [3, 5, 7, 9, 11]
+}
+
+test "a cell may not hold a line break of any kind" {
+  cell = "\"Van{each("\n", "\r\n", "\r")}Dyke\""
+  expect rows("box,surname\n1,Lee\n2,{cell}\n", []) fails Mistake { line: 3, .. }
+  expect rows("box,{cell}\n1,Lee\n", []) fails Mistake { line: 1, .. }
 }
