@@ -6,7 +6,8 @@
   The risk is a mistyped number that happens to be on the other road.
 
 ## Rules that must always hold
-1. Every box in my book is on the list once, in the order that I deliver it.
+1. Every box in my book is on the list once, in the order that I deliver it, or else the book is
+   refused.
 2. No home gets two boxes unless I wrote its address beside both, even when it's looked for in two
    places.
 3. The program never chooses between neighbors who share a surname or a family name when distance
@@ -77,6 +78,8 @@
   list is refused, and so is a county list that has an address twice.
 - A house number may have letters after it, as in 12A or 12 A. One with a fraction or a unit number
   after it is refused.
+- A cell that runs over more than one line is refused, in any column of any file, with the line where
+  it begins. A lone CR inside quotes counts as a line's end.
 - A control character in a file is printed as �, in the list's table and in its CSV.
 - The same box number may appear twice in the book, and counts as two boxes.
 - Miles have at most three decimal places and six whole digits, and house numbers have at most six

@@ -9,18 +9,19 @@ pub data Mistake { line: Int, message: Text }
 
 pub type Row { pub readonly line: Int, cells: Map<Text, Text> }
 
-// Returns the rows that aren't blank. A row may leave off its last cells, but one with too many has
-// a stray comma, which would put its values under the wrong headings. Each alias is another way to
-// write a heading, in lower case, with the heading that it stands for.
+// Returns a row for each line that isn't blank. A row may leave off its last cells, but one with
+// too many has a stray comma, which would put its values under the wrong headings. Each alias is
+// another way to write a heading, in lower case, with the heading that it stands for.
 pub fn rows(text: Str, required: [Str], aliases: [(Str, Str)] = []) -> List<Row> {
-  var reader = csv.reader(text, ',')
-  headings = (next_cells(edit reader) else []).map(cell => read_heading(cell, aliases))
-  check_headings(headings, required, reader.line)
+  lines = text.lines()
+  top = lines.find_where(line => not line.is_empty()) else 0
+  headings = cells_of(lines.get(top) else "", top + 1).map(cell => read_heading(cell, aliases))
+  check_headings(headings, required, top + 1)
 
   var found = List<Row>()
-  while next_cells(edit reader) is some(cells) {
-    var row = Row { line: reader.line, cells: Map() }
-    for column, cell in cells {
+  for index in top + 1..lines.size {
+    var row = Row { line: index + 1, cells: Map() }
+    for column, cell in cells_of(lines[index], row.line) {
       if cell.is_empty() { continue }
       heading = headings.get(column) else fail row.mistake("there are more cells than headings")
       row.cells[heading] = cell
@@ -32,9 +33,21 @@ pub fn rows(text: Str, required: [Str], aliases: [(Str, Str)] = []) -> List<Row>
   found
 }
 
-fn next_cells(edit reader: csv.Reader) -> List<Text>? {
-  has_row = reader.next() catch e { fail Mistake { line: e.line, message: "{e.kind.message()}" } }
-  if has_row { reader.row.map(cell => unicode.words(cell).join(" ")) } else { none }
+const open_quote =
+  `a quote isn't closed on its line, so look for a stray quote mark ("), such as a ditto`
+
+// Each line is read by itself, since CSV would take all the lines between two ditto marks for one
+// cell.
+fn cells_of(text: Str, line: Int) -> List<Text> {
+  var reader = csv.reader_with_blank_lines(text, ',')
+  _ = reader.next() catch e {
+    message = if e.kind is :unclosed_quote { Text(open_quote) } else { "{e.kind.message()}" }
+    fail Mistake { line, message }
+  }
+
+  // Some programs end a line with a lone CR.
+  if reader.row.any(cell => cell.has('\r')) { fail Mistake { line, message: open_quote } }
+  reader.row.map(cell => unicode.words(cell).join(" "))
 }
 
 fn read_heading(cell: Str, aliases: [(Str, Str)]) -> Text {

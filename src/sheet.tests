@@ -1,9 +1,9 @@
 import random
 
 test "headings may be in any case, and cells are tidied" {
-  found = rows("\u{feff}Box , Surname,Extra\r\n\r\n 7 ,\" Van \n Dyke\"\r\n,,\r\n8\r\n", ["box"])
+  found = rows("\u{feff}Box , Surname,Extra\r\n\r\n 7 ,\" Van \t Dyke\"\r\n,,\r\n8\r\n", ["box"])
   expect found.map(row => (row.line, row.get("box") else "-", row.get("surname") else "-"))
-    == [(3, "7", "Van Dyke"), (6, "8", "-")]
+    == [(3, "7", "Van Dyke"), (5, "8", "-")]
 }
 
 test "a file that isn't a table is refused, with the line" {
