@@ -733,3 +733,35 @@ test "ditto marks in the turns are refused" with scenarios {
       == refusal_of("turns, line 3: {open_quote}")
   })
 }
+
+test "strangers aren't matched by a first name, or by a word for nobody" with scenarios {
+  boxes = [
+    "1,0.4,Al/Sue Yoder",
+    `2,1.0,"Miller, John/Mary"`,
+    "3,1.8,Lee/Unknown",
+    "4,2.2,Ortiz / Garcia",
+    "5,2.6,Van Dyke/Ng",
+    "6,2.9,Ito/Unknown",
+  ]
+  homes = [
+    "number,road,surname",
+    "400,Mill Rd,Al/Bea Clark",
+    `1000,Mill Rd,"Baker, Tom/Mary"`,
+    `1150,Mill Rd,"Miller, John/Mary"`,
+    "1800,Mill Rd,Tran/Unknown",
+    "2200,Mill Rd,Garcia",
+    "2600,Mill Rd,Ng/Van Dyke",
+    "2900,Mill Rd,Ito",
+  ]
+  with_example(() => {
+    expect run_on(along_mill_road, boxes, homes) == csv_of([
+      "1,Al/Sue Yoder,400 Mill Rd,check,the county writes Al/Bea Clark",
+      `2,"Miller, John/Mary",,settle,"could be 1150 Mill Rd (Miller, John/Mary) `
+        + `or 1000 Mill Rd (Baker, Tom/Mary)"`,
+      "3,Lee/Unknown,1800 Mill Rd,check,the county lists Tran/Unknown here",
+      "4,Ortiz / Garcia,2200 Mill Rd,matched,",
+      "5,Van Dyke/Ng,2600 Mill Rd,matched,",
+      "6,Ito/Unknown,2900 Mill Rd,matched,",
+    ])
+  })
+}
