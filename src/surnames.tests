@@ -1,3 +1,5 @@
+import random
+
 fn compare(first: Str, second: Str) -> Likeness { Surnames(first).likeness(Surnames(second)) }
 
 test "case, accents, spaces and punctuation don't matter" {
@@ -179,4 +181,73 @@ test "the slips are just those that can be made by hand" {
 test "a slip counts once the longer name has five letters" {
   expect compare("Olsen", each("Olson", "Olsn", "Oslen")) == :alike
   expect compare("Reed", each("Reid", "Red")) == :different
+}
+
+// Several people, with a slash between each two. The surname goes with any one of them.
+test "two families are never the same for the first names that they share" (seed: Int) {
+  var rng = random.new(seed)
+  others = ["John", "Mary", "Mary Ann", "Mr", "Mrs", "J.", "Unknown", "N/A"]
+  styles = ["~ _", "_, ~", "_,~", "~ _ Jr", "~ Q. _"]
+  [miller, baker] = ["Miller", "Baker"].map(surname => {
+    var parts = rng.sample(others, rng.between(1, 3)).map(part => Text(part))
+    parts.push(person(styles[rng.below(styles.size)], others[rng.below(3)], surname))
+    rng.shuffle(edit parts)
+    parts.join(if rng.chance(0.5) { "/" } else { " / " })
+  }) else panic("there are two families")
+
+  expect compare(miller, baker) != :same
+  expect compare(miller, others[rng.below(others.size)]) != :same
+  expect compare(miller, miller.upper_ascii()) == :same
+}
+
+// Every household of one, two or three of these, in any order.
+fn households(parts: [Str]) -> List<List<Text>> {
+  var found = List<List<Text>>()
+  for first in parts {
+    found.push([first])
+    for second in parts {
+      found.push([first, second])
+      for third in parts { found.push([first, second, third]) }
+    }
+  }
+
+  found
+}
+
+test "a household with a space or a comma in a part is the same only as one with just its parts" {
+  all = households(["Lee", "Ng", "Van Dyke", "Ito,Ken"])
+  slash = each("/", " / ")
+  for first in all {
+    for second in all {
+      needs_all = [first, second].any(parts => {
+        parts.size > 1 and (parts.has("Van Dyke") or parts.has("Ito,Ken"))
+      })
+
+      expected: Likeness = if not first.any(part => second.has(part)) {
+        :different
+      } else if needs_all and Set.of(first) != Set.of(second) {
+        :alike
+      } else {
+        :same
+      }
+
+      expect compare(first.join(slash), second.join("/")) == expected
+    }
+  }
+}
+
+expect compare("Van Dyke/Ng", each("ng/VanDyke", "NG / Van-Dyke")) == :same
+
+test "a part that's blank by itself changes nothing about a name" {
+  blank =
+    each("Unknown", "n/a", "NONE", "Vacant", "Occupant", "Resident", "Current Resident", "?", "")
+  slash = each("/", " / ")
+  names = ["Lee", "Baker", "Lee/Ng", "John Lee", "Al/Sue Lee", "c/o Lee", "Na", "Unknown", ""]
+  for name in names {
+    for other in names {
+      expected = compare(name, other)
+      expect compare("{name}{slash}{blank}", other) == expected
+      expect compare("{blank}{slash}{name}", "{other}{slash}{blank}") == expected
+    }
+  }
 }
