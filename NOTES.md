@@ -55,8 +55,11 @@
   never makes them the same.
 - Any mark sets off a word, even a hyphen. So the family name of Mary Smith-Jones is Jones. She's a
   namesake of Tom Jones and of a bare Smith, but not of Tom Smith.
-- Names that share only what's beside an `&`, or beside a `/` that follows a lone letter, are just
-  alike, since that may be no surname, as in Miller & Sons or c/o.
+- A name's parts are what's between its slashes. One that would be blank by itself, such as Unknown
+  or N/A, is left out first. If there's still a `/`, and a space or a comma inside any part, another
+  name is the same only if it has just the same parts, in any order. Sharing some is only alike.
+- A name with a `/` after a lone letter, as in c/o or J/M Miller, is the same only as a whole, in
+  its own order. Names that share only what's beside such a `/`, or beside an `&`, are just alike.
 - Neighbors whose surnames are alike, such as Olsen and Olson, count as sharing one. So do those
   whose surnames are both the same as or like a box's.
 - Road names ignore case, accents and periods, and the common abbreviations such as Rd, Ln and N.

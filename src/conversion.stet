@@ -200,7 +200,7 @@ pub proof fn no_match_beside_a_namesake(
 spec fn is_beyond_doubt(survey: Survey, box: Size, home: Size) -> Bool {
   box < survey.boxes.size
     and home < survey.homes.size
-    and survey.boxes[box].mailbox.surnames.shares_one_with(survey.homes[home].home.surnames)
+    and survey.boxes[box].mailbox.surnames.is_same_as(survey.homes[home].home.surnames)
     and survey.gap(box, home) is some(gap)
     and gap <= survey.tolerance
 }
@@ -369,7 +369,7 @@ fn family_elsewhere(survey: Survey, box: Size, has_box: [Bool]) -> Doubt? {
   var found = List<(Miles, Size)>()
   for home, placed in survey.homes {
     gap = survey.gap(box, home) else continue
-    if not has_box[home] and names.shares_one_with(placed.home.surnames) { found.push((gap, home)) }
+    if not has_box[home] and names.is_same_as(placed.home.surnames) { found.push((gap, home)) }
   }
 
   (gap, home) = try found.min()

@@ -38,5 +38,5 @@ fn known_home(box: Mailbox, homes: [Home], on_road: [Home]) -> Home? {
   if box.written_home is some(written) { return homes[written] }
 
   [only] = on_road.filter(home => box.surnames.likeness(home.surnames).is_match) else return none
-  if box.surnames.shares_one_with(only.surnames) { only } else { none }
+  if box.surnames.is_same_as(only.surnames) { only } else { none }
 }

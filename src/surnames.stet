@@ -8,7 +8,8 @@ data Surname { key: Text, word_keys: List<Text>, family_key: Text? }
 pub type Surnames {
   pub readonly text: Text,
   names: List<Surname>,   // whatever may be a surname, which is enough to be alike
-  sure_keys: List<Text>,  // what has to be shared to be the same
+  sure_keys: List<Text>,  // what has to be shared to be the same, sorted and with no repeats
+  needs_all_keys: Bool,   // sharing just one isn't enough, since it may be a first name
 }
 
 const between_names = ascii_set("/&")
@@ -20,23 +21,44 @@ const words_for_nobody: [Str] = [
 
 // Reads one surname, none, or a household's, as in "Miller/Garcia".
 pub fn Surnames.new(text: Str) -> Surnames {
-  if words_for_nobody.has(text.lower_ascii()) { return Surnames { text, names: [], sure_keys: [] } }
-
-  folded = text_search.fold(text)
+  folded = text_search.fold(without_blank_parts(text))
   names = folded.split_in(between_names).map(Surname.new)
+  parts = household(folded)
+  var sure_keys = parts.map(part => Surname(part).key).filter(key => not key.is_empty()).sorted()
+  sure_keys.dedup()
   Surnames {
     text,
     names: names.filter(name => not name.key.is_empty()),
-    sure_keys: household(folded).map(name => name.key).filter(key => not key.is_empty()),
+    sure_keys,
+    needs_all_keys: parts.size > 1 and parts.any(part => part.has(' ') or part.has(',')),
   }
 }
 
-// Only a slash surely stands between two surnames, since an & may be as in Miller & Sons. Even a
+// Leaves out whatever is between slashes and would be blank by itself.
+fn without_blank_parts(text: Str) -> Text {
+  var kept = List<Str>()
+  for part in text.split('/') {
+    // N/A has a slash of its own.
+    if kept.last() is some(before) and is_blank("{before}/{part}") {
+      _ = kept.pop()
+    } else if not is_blank(part) {
+      kept.push(part)
+    }
+  }
+
+  kept.join("/")
+}
+
+fn is_blank(name: Str) -> Bool {
+  words_for_nobody.has(name.trim().lower_ascii()) or words_of(name).is_empty()
+}
+
+// Only a slash surely stands between two people, since an & may be as in Miller & Sons. Even a
 // slash doesn't if it follows a lone letter, as in c/o.
-fn household(text: Str) -> List<Surname> {
-  names = text.split('/').map(Surname.new)
-  is_abbreviated = names[..names.size - 1].any(name => name.word_keys.last()?.size == 1)
-  if is_abbreviated { [Surname(text)] } else { names }
+fn household(text: Str) -> List<Str> {
+  parts = text.split('/').map(part => part.trim())
+  is_abbreviated = parts[..parts.size - 1].any(part => words_of(part).last()?.size == 1)
+  if is_abbreviated { [text] } else { parts }
 }
 
 fn Surname.new(name: Str) -> Surname {
@@ -59,7 +81,8 @@ fn family_name(name: Str) -> Text? {
 
 fn is_lone_letter(word: Str) -> Bool { word.char_list() is [char] and unicode.is_letter(char) }
 
-pub fn Surnames.shares_one_with(self, other: Surnames) -> Bool {
+pub fn Surnames.is_same_as(self, other: Surnames) -> Bool {
+  if @needs_all_keys or other.needs_all_keys { return @sure_keys == other.sure_keys }
   @sure_keys.any(key => other.sure_keys.has(key))
 }
 
@@ -72,9 +95,9 @@ pub table Likeness | is_match: Bool {
 }
 
 pub fn Surnames.likeness(self, other: Surnames) -> Likeness {
-  claim (result == :same) == @shares_one_with(other)
+  claim (result == :same) == @is_same_as(other)
 
-  if @shares_one_with(other) { return :same }
+  if @is_same_as(other) { return :same }
   if @names.is_empty() or other.names.is_empty() { return :unknown }
   is_alike = @names.any(mine => other.names.any(theirs => are_alike(mine, theirs)))
   if is_alike { :alike } else { :different }

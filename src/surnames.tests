@@ -16,7 +16,8 @@ test "what's beside an & may be a surname, so sharing it makes two names alike" 
   expect compare("Lee & Garcia", each("Garcia", "Miller/Garcia", "Garcia & Ng")) == :alike
 }
 
-expect compare("O'Brien/Miller J", each("O'Brien", "Lee/O'Brien", "Miller J")) == :same
+expect compare("O'Brien/Miller J", each("O'Brien", "Lee/O'Brien", "Miller J")) == :alike
+expect compare("O'Brien/Miller", each("O'Brien", "Lee/O'Brien", "Miller")) == :same
 
 test "two families aren't the same for being written in the same style" {
   style = each(
