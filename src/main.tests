@@ -765,3 +765,26 @@ test "strangers aren't matched by a first name, or by a word for nobody" with sc
     ])
   })
 }
+
+test "a road may be abbreviated in one file and spelled out in another" with scenarios {
+  route = ["0,Mill Rd,0,1", "1,Oak Cir,0,1", "2,Rte. 9,0,1", "3,Lake Blvd N.E.,0,1", "4"]
+  boxes = ["1,1.0,Lee,", "2,1.5,Ng,", "3,2.4,Ito,", "4,2.8,Reed,800 Rt 9", "5,3.6,Tran,"]
+  homes = [
+    "number,road,surname",
+    "920,Mill Rd,Lee",
+    "10,Oak Circle,Lee",
+    "500,Oak Circle,Ng",
+    "400,Route 9,Ito",
+    "800,Route 9,Reed",
+    "600,Lake Boulevard Northeast,Tran",
+  ]
+  with_example(() => {
+    expect run_on(route, boxes, homes) == csv_of([
+      "1,Lee,,settle,could be 10 Oak Circle (Lee) or 920 Mill Rd (Lee)",
+      "2,Ng,500 Oak Circle,matched,",
+      "3,Ito,400 Route 9,matched,",
+      "4,Reed,800 Route 9,confirmed,",
+      "5,Tran,600 Lake Boulevard Northeast,matched,",
+    ])
+  })
+}
