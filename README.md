@@ -87,6 +87,14 @@ that stands on her left, and `address`.
 Such a home is looked for both there and at its own address. That column may also be headed
 `lane end`, `lane-end` or `laneend`, in capitals or not, but a list may have only one.
 
+**A road's name** may have any of the abbreviations below, with or without periods. Any other has to
+be spelled as the county spells it.
+
+> Avenue (Ave), Boulevard (Blvd), Circle (Cir), County (Co), Court (Ct), Crossing (Xing),
+> Drive (Dr), Extension (Ext), Highway (Hwy), Lane (Ln), Parkway (Pkwy), Place (Pl), Road (Rd),
+> Route (Rt, Rte), Street (St), Terrace (Ter), Trail (Trl), Turnpike (Tpke), North (N), South (S),
+> East (E), West (W), Northeast (NE), Northwest (NW), Southeast (SE), Southwest (SW)
+
 **A surname** may have first names with it, as in `John Miller Jr` or `Miller, John`. Each name's
 family name is its last word before any comma, leaving out lone letters and Jr, Sr, II, III and IV.
 Names with one family name are at least alike, so such neighbors are left to the carrier unless
