@@ -62,7 +62,7 @@
   its own order. Names that share only what's beside such a `/`, or beside an `&`, are just alike.
 - Neighbors whose surnames are alike, such as Olsen and Olson, count as sharing one. So do those
   whose surnames are both the same as or like a box's.
-- Road names ignore case, accents and periods, and the common abbreviations such as Rd, Ln and N.
+- Road names ignore case, accents and periods, and the abbreviations that README.md lists.
   Initials run together, so U.S. 12 is US 12. A road that's named for a letter can't be told from a
   direction, so E Street is taken for East Street, and Road E East for Road EE.
 - The better surname wins, then the shorter distance. A box across the road counts as half the

@@ -19,24 +19,39 @@ pub fn road_key(road: Str) -> Text {
   key
 }
 
+// README.md lists these for the carrier.
 table abbreviated(word: Str) -> Str {
-  "avenue"  => "ave"
-  "county"  => "co"
-  "court"   => "ct"
-  "drive"   => "dr"
-  "highway" => "hwy"
-  "lane"    => "ln"
-  "road"    => "rd"
-  "street"  => "st"
-  "trail"   => "trl"
-  "north"   => "n"
-  "south"   => "s"
-  "east"    => "e"
-  "west"    => "w"
-  else      => word
+  "avenue"         => "ave"
+  "boulevard"      => "blvd"
+  "circle"         => "cir"
+  "county"         => "co"
+  "court"          => "ct"
+  "crossing"       => "xing"
+  "drive"          => "dr"
+  "extension"      => "ext"
+  "highway"        => "hwy"
+  "lane"           => "ln"
+  "parkway"        => "pkwy"
+  "place"          => "pl"
+  "road"           => "rd"
+  "route" or "rte" => "rt"
+  "street"         => "st"
+  "terrace"        => "ter"
+  "trail"          => "trl"
+  "turnpike"       => "tpke"
+  "north"          => "n"
+  "south"          => "s"
+  "east"           => "e"
+  "west"           => "w"
+  "northeast"      => "ne"
+  "northwest"      => "nw"
+  "southeast"      => "se"
+  "southwest"      => "sw"
+  else             => word
 }
 
 expect road_key(each("North Mill Road", " n.  MILL rd.", "N.Mill Rd")) == "n mill rd"
+expect road_key(each("Mill Rd Northeast", "Mill Rd North East", "Mill Rd N.E.")) == "mill rd ne"
 expect road_key("Mill Rd") != road_key("Mill Ln")
 expect road_key("Cañon Rd") == "canon rd"
 
