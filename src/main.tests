@@ -788,3 +788,39 @@ test "a road may be abbreviated in one file and spelled out in another" with sce
     ])
   })
 }
+
+test "a lone letter belongs to the number, unless it's part of the road" with scenarios {
+  boxes = ["1,0.2,Ng,200 N Mill Rd", "2,1.0,Lee,1000 A Mill Rd", "3,1.4,Reed,"]
+  homes = [
+    "number,road,surname,lane_end",
+    "200N,Mill Rd,Ito,",
+    "200,North Mill Rd,Ng,",
+    "1000 A,Mill Rd,Lee,",
+    "420,Fox Ln,Reed,1360 A Mill Rd",
+    "1440,Mill Rd,Reed,",
+  ]
+  with_example(() => {
+    expect run_on(along_mill_road, boxes, homes) == csv_of([
+      "1,Ng,200 North Mill Rd,confirmed,",
+      "2,Lee,1000A Mill Rd,confirmed,",
+      "3,Reed,,settle,could be 420 Fox Ln (Reed) or 1440 Mill Rd (Reed)",
+    ])
+  })
+}
+
+test "a lane's end with a fraction or a unit is refused" with scenarios {
+  lane_end = each("1360 1/2 Mill Rd", "1360 Apt 2 Mill Rd")
+  homes = ["number,road,surname,lane_end", "1440,Mill Rd,Reed,", "420,Fox Ln,Reed,{lane_end}"]
+  with_example(() => {
+    expect run_on(along_mill_road, ["1,1.4,Reed"], homes)
+      == refusal_of("county, line 3: lane_end should be like 1200 Mill Rd")
+  })
+}
+
+test "a county's number with a lettered unit is refused" with scenarios {
+  homes = ["number,road,surname", "1000 Apt B,Mill Rd,Lee"]
+  with_example(() => {
+    expect run_on(along_mill_road, ["1,1.0,Lee"], homes)
+      == refusal_of("county, line 2: number and road should be like 1200 or 1200A, and Mill Rd")
+  })
+}
