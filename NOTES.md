@@ -1,9 +1,9 @@
 # Notes
 
 ## Open questions
-- At a turn between two roads, should a bare number always need its road? For now it's accepted if
-  just one of those roads has that number, since then there's only one address that I could mean.
-  The risk is a mistyped number that happens to be on the other road.
+- How should a unit be recognized? Units are meant to be refused, but I gave no rule for them. For
+  now it's a `#`, Apt, Apartment, Lot, Rear, Suite or Unit right after the number. In the county's
+  `number` column, it's also any two words after it.
 
 ## Rules that must always hold
 1. Every box in my book is on the list once, in the order that I deliver it, or else the book is
@@ -79,8 +79,11 @@
   its row of equal readings. A reading outside the route gets only that note.
 - A written address is never marked, however far it is from the box. One that the county doesn't
   list is refused, and so is a county list that has an address twice.
-- A house number may have letters after it, as in 12A or 12 A. One with a fraction or a unit number
-  after it is refused.
+- A house number may have letters after it, as in 12A or 12 A, and is printed without the space. One
+  with a fraction or a unit after it is refused.
+- In a full address, all that follows the number is the road if a leg of my turns or the county's
+  `road` column has that road. Otherwise a lone letter before such a road belongs to the number,
+  with or without a period, and a fraction or a unit after the number is refused.
 - A cell that runs over more than one line is refused, in any column of any file, with the line where
   it begins. A lone CR inside quotes counts as a line's end.
 - A control character in a file is printed as �, in the list's table and in its CSV.
@@ -93,6 +96,7 @@
   It's a home's own number, and never a lane's end.
 - Its road comes from the odometer alone, so a leg's miles make no difference, whether they're
   written, worked out or unknown. For this, a reading at a turn is on every leg that meets there.
+- At a turn, it's accepted if just one of the roads there has that number.
 - If none of those roads has the number, the message names each as my turns first spell it there.
 - Where the readings run backward, the box may really be anywhere between its own reading and the
   nearest different one on each side, or the route's start or end if there's none. The number still

@@ -11,14 +11,42 @@ pub data Address {
   road_key: Text,
 }
 
-// Reads a number, which may have letters after it, and then a road.
-pub fn parse(text: Str) -> Address? {
-  (first_word, some(road)) = text.cut(' ') else return none
-  number = try parse_bare(first_word)
+// Reads a number, which may have letters after it, and then a road. Only the keys of the known
+// roads can tell 200 N Mill Rd from 200N Mill Rd.
+pub fn parse(text: Str, known_roads: Set<Text>) -> Address? {
+  (number, some(rest)) = text.cut(' ') else return none
+  as_written = try parse_apart(number, rest)
+  if known_roads.has(as_written.road_key) { return as_written }
+  if starts_with_fraction_or_unit(rest) { return none }
+
+  (word, some(road)) = rest.cut(' ') else return as_written
+  letter = word.trim_suffix(".")
+  if letter.size != 1 or not letter[0].is_letter() { return as_written }
+  if known_roads.has(spelling.road_key(road)) { return parse_apart("{number}{letter}", road) }
+  if starts_with_fraction_or_unit(road) { none } else { as_written }
+}
+
+// Reads a number and a road that are already apart. A space may come before the number's letters.
+pub fn parse_apart(number: Str, road: Str) -> Address? {
+  // Without their spaces, "12 3" would be read as 123, and "12 Bldg C" as 12BldgC.
+  if number.cut(' ').1 is some(rest)
+      and (rest.bytes.any(byte => byte.is_digit() or byte == ' ')
+        or starts_with_fraction_or_unit(rest)) {
+    return none
+  }
+
   road_key = spelling.road_key(road)
   if road_key.is_empty() { return none }
+  (try parse_bare(number.replace(" ", ""))).on(road, road_key)
+}
 
-  number.on(road, road_key)
+const unit_words: [Str] = ["apartment", "apt", "lot", "rear", "suite", "unit"]
+
+fn starts_with_fraction_or_unit(text: Str) -> Bool {
+  word = text.cut(' ').0
+  after_digits = word[word.skip(0, digits)..]
+  after_digits.char_list() is ['/' | '\u{2044}' | '¼'..='¾' | '⅐'..='⅟' | '#', ..]
+    or unit_words.has(word.cut('.').0.lower_ascii())
 }
 
 // A house number with no road.

@@ -1,9 +1,12 @@
-fn spot(numbering: Numbering, text: Str) -> Spot? { numbering.spot(try parse(text)) }
+fn parsed(text: Str) -> Address? { parse(text, Set()) }
 
-expect parse(each("1200A Mill Road", "01200a  mill rd."))?.key() == "1200a mill rd"
+fn spot(numbering: Numbering, text: Str) -> Spot? { numbering.spot(try parsed(text)) }
 
-expect parse(each("", "1200", "1200 .", "Mill Rd", "-4 Mill Rd", "12.5 Mill Rd", "1000000 Mill Rd"))
-  is none
+expect parsed(each("1200A Mill Road", "01200a  mill rd."))?.key() == "1200a mill rd"
+
+expect parsed(
+  each("", "1200", "1200 .", "Mill Rd", "-4 Mill Rd", "12.5 Mill Rd", "1000000 Mill Rd")
+) is none
 
 expect parse_bare(each("1200A", "01200a"))?.on("Mill Road", "mill rd").key() == "1200a mill rd"
 
@@ -26,5 +29,5 @@ test "addresses that differ in any part have different keys" {
     "12 A Old Mill Pond Rd",
     "120 Old Mill Pond Rd",
   ]
-  expect Set.of(texts.filter_map(text => parse(text)?.key())).size == texts.size
+  expect Set.of(texts.filter_map(text => parsed(text)?.key())).size == texts.size
 }

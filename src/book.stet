@@ -53,7 +53,7 @@ spec fn is_read_from(box: Mailbox, row: Row, listed: County, driven: Route) -> B
 
   box.written_home is some(index)
     and index < listed.homes.size
-    and address.parse(written) is some(parsed)
+    and address.parse(written, listed.known_roads) is some(parsed)
     and listed.homes[index].address.key() == parsed.key()
 }
 
@@ -94,7 +94,7 @@ fn read_written_home(
     }
   }
 
-  written = try row.address("address")
+  written = try row.address("address", listed.known_roads)
   listed.find(written) else fail row.mistake("{written.text} isn't in the county's list")
 }
 

@@ -2,7 +2,7 @@ import ./samples { county_of, one_way, route_of }
 import ./sheet { Mistake }
 
 fn read_rows(rows: Str) -> List<Mailbox> {
-  listed = county.read("number,road,surname\n10,Mill Rd,Lee\n20,Mill Rd,Ng\n")
+  listed = county_of(["10,Mill Rd,Lee", "20,Mill Rd,Ng"])
   read("box,odometer,surname,side,address\n{rows}", listed, route_of(one_way))
 }
 
@@ -13,7 +13,7 @@ test "boxes keep the book's order, whatever their numbers and readings" {
 }
 
 test "a book ignores columns for a lane's end, however many it has" {
-  listed = county.read("number,road,surname")
+  listed = county_of([])
   expect read("box,odometer,surname,lane_end,lane end\n1,1,Lee,a,b", listed, route_of(one_way))
     == read_rows("1,1,Lee")
 }

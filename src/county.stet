@@ -1,6 +1,8 @@
 // The county's list of addresses.
 import ./address { Address }
+import ./route { Route }
 import ./sheet { Row }
+import ./spelling
 import ./surnames { Surnames }
 
 pub data Home {
@@ -15,7 +17,11 @@ pub fn Home.entrance_on(self, road_key: Str) -> read Address? {
   if @address.road_key == road_key { @address } else { none }
 }
 
-pub type County { pub readonly homes: List<Home>, index_by_key: Map<Text, Size> }
+pub type County {
+  pub readonly homes: List<Home>,
+  pub readonly known_roads: Set<Text>,  // the keys of those in the road column or the route
+  index_by_key: Map<Text, Size>,
+}
   // Each address leads to its own home, so no two homes have one address.
   claim every index, home in @homes { @index_by_key.get(home.address.key()) == index }
   claim every key, index in @index_by_key {
@@ -36,10 +42,14 @@ const heading_aliases: [(Str, Str)] = [
   ("laneend", "lane_end"),
 ]
 
-pub fn read(text: Str) -> County {
+pub fn read(text: Str, driven: Route) -> County {
+  rows = sheet.rows(text, ["number", "road", "surname"], heading_aliases)
+  var known_roads = Set.of(driven.legs.map(leg => leg.road_key))
+  known_roads.extend(rows.filter_map(row => spelling.road_key(try row.get("road"))))
+
   var homes = List<Home>(), index_by_key = Map<Text, Size>()
-  for row in sheet.rows(text, ["number", "road", "surname"], heading_aliases) {
-    home = read_home(row)
+  for row in rows {
+    home = read_home(row, known_roads)
 
     // A home that was listed twice could be given two boxes.
     key = home.address.key()
@@ -48,24 +58,16 @@ pub fn read(text: Str) -> County {
     homes.push(home)
   }
 
-  County { homes, index_by_key }
+  County { homes, known_roads, index_by_key }
 }
 
-fn read_home(row: Row) -> Home {
-  home_address = parse_address(row.text("number"), row.text("road"))
+fn read_home(row: Row, known_roads: Set<Text>) -> Home {
+  home_address = address.parse_apart(row.text("number"), row.text("road"))
     else fail row.mistake("number and road should be like 1200 or 1200A, and Mill Rd")
 
   Home {
     address: home_address,
     surnames: Surnames(row.get("surname") else ""),
-    lane_end: row.address("lane_end"),
+    lane_end: row.address("lane_end", known_roads),
   }
-}
-
-// With its space, "12 A" would be read as number 12 on a road whose name starts with A. Without it,
-// "12 3" would be read as 123.
-fn parse_address(number: Str, road: Str) -> Address? {
-  (_, suffix) = number.cut(' ')
-  if (suffix else "").bytes.any(byte => byte.is_digit()) { return none }
-  address.parse("{number.replace(" ", "")} {road}")
 }

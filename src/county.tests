@@ -1,6 +1,8 @@
 import ./sheet { Mistake }
 
-fn read_rows(rows: Str) -> County { read("number,road,surname,lane_end\n{rows}") }
+fn read_list(text: Str) -> County { read(text, Route { legs: [] }) }
+
+fn read_rows(rows: Str) -> County { read_list("number,road,surname,lane_end\n{rows}") }
 
 test "a home up a lane has an address and a lane's end" {
   homes = read_rows("12 A,Mill Rd,Lee\n300,Fox Ln,,1250 Mill Rd\n").homes
@@ -13,13 +15,13 @@ fn lane_end_heading() -> Text {
 }
 
 test "the lane's end is read however its heading is written" {
-  listed = read("number,{lane_end_heading()},road,surname\n300,1250 Mill Rd,Fox Ln,Lee")
+  listed = read_list("number,{lane_end_heading()},road,surname\n300,1250 Mill Rd,Fox Ln,Lee")
   expect listed.homes == read_rows("300,Fox Ln,Lee,1250 Mill Rd").homes
 }
 
 test "a second column for the lane's end is refused, however it's headed" {
   first = each("lane_end", "Lane End", "lane-end", "LANEEND")
-  expect read("{first},number,road,surname,{lane_end_heading()}\n") fails Mistake {
+  expect read_list("{first},number,road,surname,{lane_end_heading()}\n") fails Mistake {
     line: 1,
     message: "two columns are headed lane_end",
   }
@@ -27,7 +29,8 @@ test "a second column for the lane's end is refused, however it's headed" {
 
 test "other columns are ignored, even those with like headings" {
   headings = "number,road,surname,lane,lane ends,sur name,zip code,zip_code"
-  expect read("{headings}\n300,Fox Ln,Lee,a,b,c,d,e").homes == read_rows("300,Fox Ln,Lee").homes
+  expect read_list("{headings}\n300,Fox Ln,Lee,a,b,c,d,e").homes
+    == read_rows("300,Fox Ln,Lee").homes
 }
 
 test "an address may be listed only once, however it's spelled" {

@@ -53,7 +53,8 @@ fn run(options: Options) {
     }
   }
 
-  // A bare number's road comes from her turns as they were read.
+  // A bare number's road comes from her turns as they were read, and so do the known roads.
+  claim before county.read(_, driven) { turns.read(_) returned driven }
   claim before book.read(_, _, driven) { turns.read(_) returned driven }
 
   // The route is her turns as they were read, with nothing changed but blank miles.
@@ -70,7 +71,7 @@ fn run(options: Options) {
   claim before report.spreadsheet(shown, list) { conversion.convert(shown) returned list }
 
   route = load(options.turns, text => turns.read(text))
-  listed = load(options.county, text => county.read(text))
+  listed = load(options.county, text => county.read(text, route))
   boxes = load(options.book, text => book.read(text, listed, route))
 
   numbering = address.Numbering { per_mile: options.numbers_per_mile, odd_side: options.odd_side }

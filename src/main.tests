@@ -141,7 +141,7 @@ test "a damaged file is refused, or else every box is listed" (position: u16, ne
   file = damaged(file.bytes, position, new_byte)
 
   route = turns.read(files[0]) catch _ { return }
-  listed = county.read(files[1]) catch _ { return }
+  listed = county.read(files[1], route) catch _ { return }
   boxes = book.read(files[2], listed, route) catch _ { return }
   placed = placing.place(route, boxes, listed.homes, address.Numbering {}, survey.default_tolerance)
   laid_out = Survey(placed.route, boxes, listed.homes)

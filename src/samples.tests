@@ -13,8 +13,8 @@ pub const out_and_back = "0,Mill Rd,0,2\n2,Mill Rd,2,0\n4"
 // These take a file without its headings.
 pub fn route_of(rows: Str) -> Route { turns.read("odometer,road,from,to\n{rows}") }
 
-pub fn county_of(rows: [Str]) -> County {
-  county.read("number,road,surname,lane_end\n{rows.join("\n")}")
+pub fn county_of(rows: [Str], driven: Route = Route { legs: [] }) -> County {
+  county.read("number,road,surname,lane_end\n{rows.join("\n")}", driven)
 }
 
 pub fn book_of(rows: [Str], listed: County, driven: Route) -> List<Mailbox> {
@@ -28,8 +28,8 @@ pub fn survey_of(
   numbering: Numbering = Numbering {},
   tolerance: Tolerance = survey.default_tolerance,
 ) -> Survey {
-  listed = county_of(homes)
   written = route_of(driven)
+  listed = county_of(homes, written)
   mailboxes = book_of(boxes, listed, written)
   placed = placing.place(written, mailboxes, listed.homes, numbering, tolerance)
   Survey(placed.route, mailboxes, listed.homes, numbering, tolerance)

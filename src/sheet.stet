@@ -84,6 +84,7 @@ pub fn Row.reading(self, column: Str) -> Reading {
 }
 
 // Returns none if the cell is blank.
-pub fn Row.address(self, column: Str) -> Address? {
-  address.parse(try @get(column)) else fail @mistake("{column} should be like 1200 Mill Rd")
+pub fn Row.address(self, column: Str, known_roads: Set<Text>) -> Address? {
+  address.parse(try @get(column), known_roads)
+    else fail @mistake("{column} should be like 1200 Mill Rd")
 }
