@@ -71,7 +71,8 @@ its road.
 ## The three files
 Each is CSV in UTF-8, with a row of headings, no two the same. Other columns are ignored, so check
 the spelling of the optional ones. Take the turns' and the book's odometer readings on the same
-drive.
+drive. A cell may not run over more than one line, so a ditto mark (`"`) is refused. Write the word
+again instead.
 
 **Turns** has a row for the start and for each turn, including where she turns around. It gives the
 `odometer` there, the `road` that she takes, and the county's miles along that road that she drives
@@ -86,6 +87,10 @@ that stands on her left, and `address`.
 `lane_end`, for a home whose box may stand where its lane meets the route, as in `1360 Mill Road`.
 Such a home is looked for both there and at its own address. That column may also be headed
 `lane end`, `lane-end` or `laneend`, in capitals or not, but a list may have only one.
+
+**A house number** may have a letter, as in `12A` or `12 A`, but a fraction or a unit is refused. In
+a full address, all that follows the number is the road if your turns or the county's `road` column
+have it. So `200 N Mill Rd` is on N Mill Rd if there is one, and is otherwise 200N Mill Rd.
 
 **A road's name** may have any of the abbreviations below, with or without periods. Any other has to
 be spelled as the county spells it.
@@ -102,7 +107,16 @@ distance separates them. The rule is a simple one: `Miller John` without a comma
 and `Miller Farm` is like `Baker Farm`.
 
 A surname that's wholly `Unknown`, `N/A`, `None`, `Vacant`, `Occupant`, `Resident` or
-`Current Resident`, in capitals or not, counts as blank. It's still printed as it was written.
+`Current Resident`, in capitals or not, counts as blank. It's still printed as it was written, and it's
+left out beside a `/`, so `Lee/Unknown` is just `Lee`.
+
+`Miller / Garcia` is the same as `Garcia`. But a name with a `/` and a space or a comma inside any
+part may have first names, as `John/Sue Yoder` does. It's the same only as a name with just those
+parts, in any order. Sharing some of them makes two names alike, so the stop is marked.
+
+**Namesakes** are measured by the shortest way, along the roads of your legs with miles, in either
+direction, and changing roads at any of your turns. So a side trip doesn't hide a neighbor around
+the corner. That only makes a rival nearer. A box's own home still has to be near it along the route.
 
 ## If you don't know the county's miles
 Leave `from` and `to` blank on any leg, and the program works them out from the leg's *landmarks*.
@@ -152,17 +166,43 @@ It exits with 0 when it prints the turns or a list, even one with marks, 1 for a
 2 for a wrong option or a file that can't be read, and 3 if the output couldn't be written. A closed
 pipe, as with `| head`, ends it quietly with 141.
 
+## Limits
+Each of these can still give a wrong address with no mark.
+
+**Roads and addresses**
+- Roads meet only where you turn. A crossing that you drive straight through isn't known, nor is a
+  loop's start known to be its end, and a side trip on unplaced legs counts at its full length.
+- A road or a heading that matches nothing isn't reported. A home is overlooked if its road or its
+  `lane_end` is misspelled, is on a lane that you don't drive, or has an unknown abbreviation or an
+  unusual unit, as in `1360 Bldg C Mill Rd` or `1360 Mill Rd Apt 2`.
+- Initials run together, so write `NE A St` and not `N.E. A St`. `E Street` is taken for
+  `East Street`, and two towns' Mill Rds are one road.
+- Two ditto marks side by side on one line are read as one cell, which holds a comma.
+- A bare number is `confirmed` however far off its home is, and whatever the surname.
+
+**Names**
+- `Miller John` isn't a namesake of `Miller Amos`, nor `Tom Smith` of `Mary Smith-Jones`, nor
+  `J. Van Dyke` of `John VanDyke`.
+- `P. Rice` is the same as `Price`, and `John/Mary`, with no surname, is the same as `Tom/Mary`.
+- `Owner`, or `Vacant.` with its period, counts as a surname.
+
+**Miles**
+- A run of wrong readings is marked only where it turns backward.
+- A detour passes for drift if it's within a tenth of its leg, plus 0.2 mile.
+- A leg with `from` and `to` swapped can still match a namesake, though its other boxes fit nothing.
+- Worked-out miles are trusted far from their landmarks. A cluster counts as several landmarks, so
+  with one newcomer it can place a leg backward.
+- The last row of the turns is never a leg, even if it names a road.
+
 ## What's proved, and what's only tested
 The rules below are proved for every run that prints a list. In them:
 - A *like* surname is one that's the same or alike.
 - A box's *reach* is the tolerance, or three times that for a home with a like surname.
-- A *namesake* is another home with a surname like the box's, or like that of the box's home. One on
-  an unplaced leg's road also counts as standing at both ends of that leg.
+- A *namesake* is another home with a surname like the box's, or like that of the box's home. It's
+  measured by the shortest way, and the box's own home is measured along the route.
 
 **The rules take names and addresses as the program reads them, and that reading is only tested.** It
-can be wrong, with no mark. Today `Miller, John/Mary` and `Baker, Tom/Mary` count as one surname. And
-a home is overlooked if its road or `lane_end` isn't recognized, as with `Oak Circle` for `Oak Cir`,
-or `1360 A Mill Rd`. REVIEWS.md has these cases.
+can be wrong with no mark, as the limits above say.
 
 **The list**
 - It has one line for each row of the book, in the book's order, with that row's box number.
@@ -195,6 +235,9 @@ or `1360 A Mill Rd`. REVIEWS.md has these cases.
   either place. An unplaced leg counts at its odometer length.
 - If a box is on the same road as one of those places, that distance is never more than the
   difference between their miles.
+- A namesake's distance is the least by any way along the roads of those legs, changing roads at any
+  turn. An unplaced leg counts at its odometer length there too, and its road's homes stand at both
+  of its ends.
 
 **Choosing a home**
 - When the program chooses a home, every namesake is farther from the box by more than the
@@ -206,8 +249,7 @@ or `1360 A Mill Rd`. REVIEWS.md has these cases.
   - The carrier wrote no address beside the box, and didn't write the home's beside another.
   - Every namesake is farther by more than the tolerance, or is off the route or written in the book.
   - No other box near the home has a surname like the home's, or like that of any home whose surname
-    is like it. Near means within four times the tolerance of the home, or of either end of an
-    unplaced leg on its road.
+    is like it. Near means within four times the tolerance of the home, by the shortest way.
 
 **Marks**
 - A `matched` stop shares a surname with its home, and is within the tolerance of it. Its reading is
@@ -222,8 +264,8 @@ or `1360 A Mill Rd`. REVIEWS.md has these cases.
   unless that home is offered to a box on an unplaced leg.
 
 **These are only tested**, along with the parts named above:
-- splitting the files into rows, and reading the turns, the county's rows, and a box's reading,
-  surname and side
+- splitting the files into rows, so that each line is a row or the file is refused
+- reading the turns, the county's rows, and a box's reading, surname and side
 - reading the options, and passing them and the worked-out miles on to the proved code
 - what's chosen when those rules leave a choice, such as guesses, ties and the weight of the roadside
 - which of a home's two places gives its roadside
@@ -238,7 +280,7 @@ With readings in tenths:
 
 | 100 routes with | Boxes | Unmarked | Unmarked and wrong | True home shown |
 |-|-|-|-|-|
-| a tidy book | 8,945 | 80% | none | 99.8% |
+| a tidy book | 8,945 | 79% | none | 99.8% |
 | misspelled and changed surnames, written addresses and second boxes | 9,958 | 62% | 6 | 98.6% |
 | a tidy book, and every leg's miles left blank | 8,945 | 53% | none | 96.3% |
 

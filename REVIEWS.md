@@ -153,3 +153,7 @@ These follow the rules as written, but each gave a wrong address with no mark.
 13. **Should a last row that names a road be refused?** Turns that stop after `0,Mill Rd,,` and
     `2,Hollow Rd,,` lose Hollow Rd, and exit 0. Boxes past the turn are marked, but `1,2.0,Lee,40`,
     meant for the Lees' 40 Hollow Rd, is `confirmed` as the Abbotts' 40 Mill Rd.
+
+## Since then
+Bugs 1 to 5 are fixed, and a cell that spans lines is refused (question 5). The owner decided that
+the other questions change nothing, so README.md gives them as limits.
