@@ -107,8 +107,8 @@ distance separates them. The rule is a simple one: `Miller John` without a comma
 and `Miller Farm` is like `Baker Farm`.
 
 A surname that's wholly `Unknown`, `N/A`, `None`, `Vacant`, `Occupant`, `Resident` or
-`Current Resident`, in capitals or not, counts as blank. It's still printed as it was written, and it's
-left out beside a `/`, so `Lee/Unknown` is just `Lee`.
+`Current Resident`, in capitals or not, counts as blank. It's still printed as it was written. Beside
+a `/` it's left out, so `Lee/Unknown` is just `Lee`.
 
 `Miller / Garcia` is the same as `Garcia`. But a name with a `/` and a space or a comma inside any
 part may have first names, as `John/Sue Yoder` does. It's the same only as a name with just those
@@ -173,8 +173,9 @@ Each of these can still give a wrong address with no mark.
 - Roads meet only where you turn. A crossing that you drive straight through isn't known, nor is a
   loop's start known to be its end, and a side trip on unplaced legs counts at its full length.
 - A road or a heading that matches nothing isn't reported. A home is overlooked if its road or its
-  `lane_end` is misspelled, is on a lane that you don't drive, or has an unknown abbreviation or an
-  unusual unit, as in `1360 Bldg C Mill Rd` or `1360 Mill Rd Apt 2`.
+  `lane_end` is misspelled or has an unknown abbreviation. So it is if its `lane_end` is on another
+  lane that you don't drive, or has an unusual unit, as in `1360 Bldg C Mill Rd` or
+  `1360 Mill Rd Apt 2`.
 - Initials run together, so write `NE A St` and not `N.E. A St`. `E Street` is taken for
   `East Street`, and two towns' Mill Rds are one road.
 - Two ditto marks side by side on one line are read as one cell, which holds a comma.

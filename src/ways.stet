@@ -123,6 +123,7 @@ pub fn RoadMap.to_turns(self, place: Place) -> List<Miles> {
 
   var found = @along_own_road(place)
   while @sweep(edit found) {
+    // A sweep only swaps a length for that of a shorter way, so this goes on until none is left.
     invariant are_real(@route, place, found)
   }
 
