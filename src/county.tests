@@ -63,3 +63,9 @@ test "a home that's accepted has the number that the county wrote, and its road"
   expect found.number == written[..written.skip(0, ascii_set("0123456789"))].to_int()
   expect found.road_key == "mill rd"
 }
+
+test "the units are the words that README.md lists, and any other word is the number's letters" {
+  unit = each("#", "Apt", "Apartment", "Lot", "Rear", "Suite", "Unit", "Bldg C")
+  expect read_rows("1000 {unit},Mill Rd,Lee") fails Mistake { line: 2, .. }
+  expect read_rows("1000 Upper,Mill Rd,Lee").homes[0].address.text == "1000Upper Mill Rd"
+}

@@ -6,6 +6,7 @@ const example_turns: [u8] = embed "../example/turns.csv"
 const example_book: [u8] = embed "../example/book.csv"
 const example_county: [u8] = embed "../example/county.csv"
 const example_list: [u8] = embed "../example/list.txt"
+const readme: [u8] = embed "../README.md"
 
 fn with_example(scene: fn()) {
   scenarios.run(main, autostart: false, () => {
@@ -20,6 +21,11 @@ test "the example's conversion list" with scenarios {
   with_example(() => {
     expect run_command("turns book county") == CommandResult { stdout: example_list.utf8_lossy() }
   })
+}
+
+test "README.md shows the example's files and its list" {
+  file = each(example_turns, example_book, example_county, example_list)
+  expect readme.contains(concat(["```\n", file, "```\n"]))
 }
 
 test "another county's numbering" with scenarios {

@@ -1,9 +1,12 @@
 const readme: [u8] = embed "../README.md"
 
 // The spellings of each word in README.md's list, which looks like "> Road (Rd), Route (Rt, Rte)".
+// The list is the rest of the paragraph that begins with a comment about this file.
 fn promised_spellings() -> List<List<Text>> {
   page = readme.utf8_lossy()
-  listed = page.lines().filter_map(line => line.strip_prefix("> ")).join(" ")
+  (_, some(rest)) = page.cut_text("<!-- src/spelling.tests") else panic("the comment is missing")
+  paragraph = rest.cut_text("\n\n").0
+  listed = paragraph.lines().filter_map(line => line.strip_prefix("> ")).join(" ")
   entries = listed.split(')').filter(entry => not entry.is_empty())
   entries.map(entry => entry.replace("(", " ").replace(",", " ").words().map(word => Text(word)))
 }
