@@ -1,13 +1,13 @@
-import ./samples { county_of, one_way, route_of }
+import ./samples { book_of, county_of, one_way, route_of }
 import ./sheet { Mistake }
 
-fn read_rows(rows: Str) -> List<Mailbox> {
-  listed = county_of(["10,Mill Rd,Lee", "20,Mill Rd,Ng"])
-  read("box,odometer,surname,side,address\n{rows}", listed, route_of(one_way))
+// A book for a drive along Mill Road, where the county has just numbers 10 and 20.
+fn on_mill_road(rows: [Str]) -> List<Mailbox> {
+  book_of(rows, county_of(["10,Mill Rd,Lee", "20,Mill Rd,Ng"]), route_of(one_way))
 }
 
 test "boxes keep the book's order, whatever their numbers and readings" {
-  boxes = read_rows("9,2.5,Lee\n2A,1,,l\n9,3,Ng,Right,20 mill road\n")
+  boxes = on_mill_road(["9,2.5,Lee", "2A,1,,l", "9,3,Ng,Right,20 mill road"])
   expect boxes.map(box => (box.label, box.odometer, box.side, box.written_home))
     == [("9", 2.5, :right, none), ("2A", 1, :left, none), ("9", 3, :right, 1)]
 }
@@ -15,32 +15,33 @@ test "boxes keep the book's order, whatever their numbers and readings" {
 test "a book ignores columns for a lane's end, however many it has" {
   listed = county_of([])
   expect read("box,odometer,surname,lane_end,lane end\n1,1,Lee,a,b", listed, route_of(one_way))
-    == read_rows("1,1,Lee")
+    == on_mill_road(["1,1,Lee"])
 }
 
 test "a box that can't be understood is refused, and not skipped" {
-  expect read_rows(",1,Lee") fails Mistake { line: 2, message: "box is blank" }
-  expect read_rows(",,Lee") fails Mistake { line: 2, message: "box is blank" }
-  expect read_rows("1,1,Lee,north") fails Mistake {
+  expect on_mill_road([",1,Lee"]) fails Mistake { line: 2, message: "box is blank" }
+  expect on_mill_road([",,Lee"]) fails Mistake { line: 2, message: "box is blank" }
+  expect on_mill_road(["1,1,Lee,north"]) fails Mistake {
     line: 2,
     message: "side should be L, R or blank",
   }
 
-  expect read_rows("1,1,Lee,,30 Mill Rd") fails Mistake {
+  expect on_mill_road(["1,1,Lee,,30 Mill Rd"]) fails Mistake {
     line: 2,
     message: "30 Mill Rd isn't in the county's list",
   }
 }
 
-expect read_rows("1,1,Lee,,{each("20", "020", " 20 ")}") == read_rows("1,1,Lee,,20 Mill Rd")
+expect on_mill_road(["1,1,Lee,,{each("20", "020", " 20 ")}"])
+  == on_mill_road(["1,1,Lee,,20 Mill Rd"])
 
 test "a number with anything but letters after it isn't a bare one" {
-  expect read_rows("1,1,Lee,,20 A") fails Mistake {
+  expect on_mill_road(["1,1,Lee,,20 A"]) fails Mistake {
     line: 2,
     message: "20 A isn't in the county's list",
   }
 
-  expect read_rows("1,1,Lee,,{each("20.", "20-A", "1000000")}") fails Mistake {
+  expect on_mill_road(["1,1,Lee,,{each("20.", "20-A", "1000000")}"]) fails Mistake {
     line: 2,
     message: "address should be like 1200 Mill Rd",
   }
@@ -52,11 +53,9 @@ fn forty_beside(box: Size, readings: [Reading], roads: [Str]) -> Text {
   homes = roads.map(road => "40,{road}")
   listed = county_of(homes.map(row => row[..]))
   rows =
-    List.filled_by(readings.size, at => "1,{readings[at]},,{if at == box { "40" } else { "" }}")
+    List.filled_by(readings.size, at => "1,{readings[at]},,,{if at == box { "40" } else { "" }}")
   driven = route_of("0,Mill Rd,0,1\n1,Oak Rd,,\n2,Elm Rd,0,1\n3")
-  boxes = read("box,odometer,surname,address\n{rows.join("\n")}", listed, driven) catch mistake {
-    return mistake.message
-  }
+  boxes = book_of(rows.map(row => row[..]), listed, driven) catch mistake { return mistake.message }
 
   listed.homes[boxes[box].written_home else panic("40 is written")].address.text
 }
@@ -89,6 +88,6 @@ expect forty_beside(1, [0.2, 1.5, 0.8], ["Mill Rd"]) == "40 Oak Rd isn't in the 
 expect forty_beside(1, [0.5, 1.5, 2.5, 0.5], all_roads) == "40 Oak Rd"
 
 test "the first mistake in the book is the one that's reported" {
-  expect read_rows("1,1,Lee,,30\n2,far,Ng") fails Mistake { line: 2, .. }
-  expect read_rows("1,1,Lee,,10\n2,far,Ng,,20\n3,1,Ng,,30") fails Mistake { line: 3, .. }
+  expect on_mill_road(["1,1,Lee,,30", "2,far,Ng"]) fails Mistake { line: 2, .. }
+  expect on_mill_road(["1,1,Lee,,10", "2,far,Ng,,20", "3,1,Ng,,30"]) fails Mistake { line: 3, .. }
 }

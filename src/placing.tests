@@ -73,8 +73,9 @@ test "her own miles stay, whatever the landmarks say" {
     == route_of("0,Oak Rd,0,1\n1,Oak Rd,6,5\n2,Elm Rd,,\n3")
 }
 
-// A slow model of the ticket's rule, in thousandths, for a leg that starts at 0 on the odometer. It
-// lists every proposal that's good enough as (-fits, distance, first, second, from, to).
+// A slow model of how NOTES.md says a blank leg's miles are chosen. It works in thousandths, for a
+// leg that starts at 0 on the odometer, and lists every proposal that's good enough as
+// (-fits, distance, first, second, from, to).
 fn modeled(length: Int, marks: [Landmark], tolerance: Int) -> List<(Int, Int, Int, Int, Int, Int)> {
   var found = List<(Int, Int, Int, Int, Int, Int)>()
   for first in 0..marks.size {
