@@ -1,6 +1,6 @@
 // These tests run the real main on a simulated machine.
 import server/scenarios { CommandResult, run_command, start_command, write_file }
-import ./made_up_routes { MadeUp, make_up }
+import ./made_up { MadeUp, make_up }
 
 const example_turns: [u8] = embed "../example/turns.csv"
 const example_book: [u8] = embed "../example/book.csv"
