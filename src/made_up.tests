@@ -2,6 +2,7 @@
 // true miles, and shares no arithmetic with the program.
 import random
 import ./address { Numbering }
+import ./command { Files, files_of }
 import ./samples { survey_of }
 import ./survey { Survey, Tolerance }
 
@@ -252,7 +253,7 @@ pub fn MadeUp.is_written(self, home: Size) -> Bool {
 
 pub fn TrueHome.address(self) -> Text { "{@number} {@street}" }
 
-pub fn MadeUp.book_rows(self) -> List<Text> {
+fn MadeUp.book_rows(self) -> List<Text> {
   List.filled_by(@boxes.size, index => {
     box = @boxes[index]
     side = if box.is_on_left { "L" } else { "" }
@@ -263,7 +264,7 @@ pub fn MadeUp.book_rows(self) -> List<Text> {
   })
 }
 
-pub fn MadeUp.county_rows(self) -> List<Text> {
+fn MadeUp.county_rows(self) -> List<Text> {
   @homes.map(home => "{home.number},{home.street},{home.surname},{home.lane_end}")
 }
 
@@ -277,4 +278,21 @@ pub fn MadeUp.laid_out(self) -> Survey {
     @numbering,
     @tolerance,
   )
+}
+
+fn MadeUp.files(self) -> Files {
+  boxes = @book_rows()
+  homes = @county_rows()
+  files_of(@turns.map(row => row[..]), boxes.map(row => row[..]), homes.map(row => row[..]))
+}
+
+// What the command prints for this route, which it has to accept. Any other turns that are given
+// are a whole file, and take the place of its own.
+pub fn MadeUp.output(self, format_option: Str = "", other_turns: Str? = none) -> Text {
+  var files = @files()
+  if other_turns is some(text) { files.turns = text }
+  numbering = "--numbers-per-mile {@numbering.per_mile} --odd-side {@numbering.odd_side.name}"
+  ran = files.run("{numbering} --tolerance {@tolerance} {format_option}")
+  expect ran.exit_code == 0
+  ran.stdout
 }
