@@ -2,7 +2,7 @@
 // true miles, and shares no arithmetic with the program.
 import random
 import ./address { Numbering }
-import ./command { Files, files_of }
+import ./end_to_end/command { Files, files_of }
 import ./samples { survey_of }
 import ./survey { Survey, Tolerance }
 

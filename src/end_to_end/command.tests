@@ -1,7 +1,9 @@
 // Runs the real main on a simulated machine, for other files' tests.
 import server/scenarios { CommandResult, run_command, write_file }
-import ./main
-import ./samples { book_file, county_file, turns_file }
+import ../main
+import ../samples { book_file, county_file, turns_file }
+
+pub const along_mill_road: [Str] = ["0,Mill Rd,0,3", "3"]
 
 // The whole text of each file.
 pub data Files { turns: Text, book: Text, county: Text }
