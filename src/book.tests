@@ -91,3 +91,23 @@ test "the first mistake in the book is the one that's reported" {
   expect on_mill_road(["1,1,Lee,,30", "2,far,Ng"]) fails Mistake { line: 2, .. }
   expect on_mill_road(["1,1,Lee,,10", "2,far,Ng,,20", "3,1,Ng,,30"]) fails Mistake { line: 3, .. }
 }
+
+test "a row with a bad reading doesn't hide the backward one after it" {
+  listed = county_of(["40,Mill Rd", "40,Oak Rd"])
+  driven = route_of("0,Mill Rd,0,1\n1,Oak Rd,0,1\n2")
+  rows = ["1,1.2", "2,1.5,,,40", each("3,far", "3"), "4,0.8"]
+  expect book_of(rows, listed, driven) fails Mistake { line: 3, .. }
+}
+
+test "a row's reading is checked before its side and its address" {
+  expect on_mill_road(["1,,Lee,north,30"]) fails Mistake { line: 2, message: "odometer is blank" }
+  expect on_mill_road(["1,far,Lee,north,30"]) fails Mistake {
+    line: 2,
+    message: "odometer should be miles, from 0 to 999999.999",
+  }
+
+  expect on_mill_road(["1,1,Lee,north,30"]) fails Mistake {
+    line: 2,
+    message: "side should be L, R or blank",
+  }
+}

@@ -41,6 +41,16 @@ test "two families aren't the same for being written in the same style" {
   expect compare(miller, "Miller").is_match
 }
 
+test "a slash after one digit, or one letter from A to Z, doesn't set two people apart" {
+  expect compare(each("2/Lee", "J/Lee", "É/Lee", "Lee/2/Ng"), "Lee") == :alike
+  expect compare(each("Ж/Lee", "12/Lee", "Lee/2"), "Lee") == :same
+}
+
+test "a full-width slash sets people apart, but a word for nobody beside it is a name" {
+  expect compare("Lee\u{ff0f}Ng", "Ng") == :same
+  expect compare("Lee\u{ff0f}Unknown", "Ng\u{ff0f}Unknown") == :same
+}
+
 test "one slip of the pen leaves a name alike" {
   expect compare("Miller", each("Millar", "Miler", "Millers", "Mliler", "Mille", "Hiller"))
     == :alike

@@ -46,7 +46,13 @@ test "a lane's end with a fraction or a unit is refused" with scenarios {
 }
 
 test "a county's number with a lettered unit is refused" with scenarios {
-  homes = ["1000 Apt B,Mill Rd,Lee"]
+  homes = ["500,Mill Rd,Ng", "1000 Apt B,Mill Rd,Lee"]
   expect run_on(along_mill_road, ["1,1.0,Lee"], homes)
-    == refusal_of("county, line 2: number and road should be like 1200 or 1200A, and Mill Rd")
+    == refusal_of("county, line 3: number and road should be like 1200 or 1200A, and Mill Rd")
+}
+
+test "a number with a letter is listed twice, with or without its space" with scenarios {
+  homes = ["1000 A,Mill Rd,Lee", "1000,Mill Rd,Ng", "1000a,MILL ROAD,Ito"]
+  expect run_on(along_mill_road, ["1,1.0,Lee"], homes)
+    == refusal_of("county, line 4: 1000a MILL ROAD is listed twice")
 }

@@ -4,6 +4,7 @@ import ../made_up { make_up }
 import ./command { csv_of, files_of, output_of, refusal_of, run_on }
 
 const mill_then_hollow: [Str] = ["100.0,Mill Rd,0,2", "102.0,Hollow Rd,0,1.2", "103.2"]
+const mill_then_oak: [Str] = ["0,Mill Rd,0,1", "1,Oak Rd,0,1", "2"]
 
 test "a bare number settles a stop" with scenarios {
   boxes = ["1,100.3,Abbott", "2,102.9,Miller,,940", "3,102.9,Miller"]
@@ -103,5 +104,21 @@ test "a bare number that's read outside the route is refused" with scenarios {
   homes = ["280,Mill Road,Abbott", "940,Hollow Road,Miller"]
   expect run_on(mill_then_hollow, ["1,100.3,Abbott", "2,104.0,Miller,,940"], homes) == refusal_of(
     "book, line 3: the reading is outside the route, so write the road too, after 940"
+  )
+}
+
+test "a bare number that's on both roads at a turn is refused" with scenarios {
+  homes = ["40,Mill Rd,Abbott", "40,Oak Rd,Reed"]
+  expect run_on(mill_then_oak, ["1,0.1,Abbott", "2,1.0,Reed,,40"], homes) == refusal_of(
+    "book, line 3: 40 could be 40 Mill Rd or 40 Oak Rd at this turn, so write the road too"
+  )
+}
+
+test "a bare number among backward readings is refused before a later mistake" with scenarios {
+  boxes = ["1,0.2,Lee", "2,1.5,Ng,,500", "3,0.8,Ito", "4,far,Cole"]
+  homes = ["200,Mill Rd,Lee", "500,Mill Rd,Ng", "800,Mill Rd,Ito", "500,Oak Rd,Reed"]
+  expect run_on(mill_then_oak, boxes, homes) == refusal_of(
+    "book, line 3: 500 could be 500 Oak Rd or 500 Mill Rd where the readings run backward, "
+      + "so write the road too"
   )
 }

@@ -1,6 +1,6 @@
 // Lanes, corners and bad readings.
 import server/scenarios
-import ./command { along_mill_road, csv_of, run_on }
+import ./command { along_mill_road, csv_of, files_of, output_of, run_on }
 
 const up_fox_lane: [Str] = [
   "0,Mill Rd,0,1",
@@ -81,5 +81,58 @@ test "a bad reading that's copied down a cluster marks all of its boxes" with sc
     "4,Baker,1200 Mill Rd,check,the readings run backward here",
     "5,Cole,1220 Mill Rd,check,the readings run backward here",
     "6,Diaz,1500 Mill Rd,matched,",
+  ])
+}
+
+test "a far home is checked, and one that's out of reach is only pointed out" with scenarios {
+  homes = [
+    "500,Mill Rd,Abbott",
+    "1200,Mill Rd,Lee",
+    "2600,Mill Rd,Tran",
+    "2800,Mill Rd,Baker",
+    "3400,Mill Rd,Cole",
+  ]
+  files = files_of(along_mill_road, ["1,0.5,Abbott", "2,1.0,Lee", "3,2.0,Tran"], homes)
+  expect files.run() == output_of([
+    "   Box  Surname  New address   Status     Note",
+    "   1    Abbott   500 Mill Rd   matched",
+    "?  2    Lee      1200 Mill Rd  check      0.20 mi from the box",
+    "?  3    Tran                   unmatched  no home is listed near mile 2.00 of Mill Rd; "
+      + "2600 Mill Rd (Tran) has no box, and is 0.60 mi away",
+    "",
+    "Homes on the route with no box:",
+    "  2600 Mill Rd  Tran",
+    "  2800 Mill Rd  Baker",
+    "",
+    "3 boxes, with 2 marked ? for the carrier.",
+    "The odometer ran 3.00 mi over 3.00 mi of county road.",
+  ])
+}
+
+test "the roadside follows the county's odd side, the box's side and her direction" with scenarios {
+  boxes = ["1,0.5,Lee", "2,1.0,Ng,L", "3,1.5,Ito", "4,3.2"]
+  homes = [
+    "501,Mill Rd,Lee",
+    "801,Mill Rd,Cole",
+    "800,Mill Rd,Reed",
+    "1000,Mill Rd,Ng",
+    "1500,Mill Rd,Ito",
+  ]
+  files = files_of(["0,Mill Rd,0,2", "2,Mill Rd,2,0", "4"], boxes, homes)
+  expect files.run("--csv --odd-side right") == csv_of([
+    "1,Lee,501 Mill Rd,matched,",
+    "2,Ng,1000 Mill Rd,matched,",
+    "3,Ito,1500 Mill Rd,matched,across the road",
+    "4,,800 Mill Rd,check,no surname to compare",
+  ])
+}
+
+test "a reading before the route is marked, and so is one on a leg that's too long" with scenarios {
+  route = ["10,Mill Rd,0,2", "12,Oak Rd,0,1", "13.6"]
+  homes = ["20,Mill Rd,Abbott", "1000,Mill Rd,Lee", "500,Oak Rd,Ng"]
+  expect run_on(route, ["1,9.5,Abbott", "2,11.0,Lee", "3,12.8,Ng"], homes) == csv_of([
+    "1,Abbott,,unmatched,the reading is outside the route's first and last",
+    "2,Lee,1000 Mill Rd,matched,",
+    "3,Ng,500 Oak Rd,check,the odometer and the county's miles disagree on this leg",
   ])
 }

@@ -47,3 +47,33 @@ test "ditto marks in the turns are refused" with scenarios {
   route = ["0,Mill Rd,0,1", `1,",1,0`, "2,Oak Rd,0,1", `3,",1,0`, "4"]
   expect run_on(route, ["1,0.6,Lee"], []) == refusal_of("turns, line 3: {open_quote}")
 }
+
+test "a book needs no side column, and a county's list no lane_end" with scenarios {
+  files = Files {
+    turns: "odometer,road,from,to\n0,Mill Rd,0,1\n1,Oak Rd,0,1\n2\n",
+    book: """
+      box,odometer,surname,address
+      1,0.2,Lee/N/A,
+      2,0.4,c/o Ng,
+      3,0.6,Ito & Cole,
+      4,0.8,Tran,800 B. Mill Rd
+      5,1.0,Reed,40
+      """,
+    county: """
+      number,road,surname
+      200,Mill Rd,Lee
+      400,Mill Rd,Ng
+      600,Mill Rd,Cole
+      800B,Mill Rd,Tran
+      40,Oak Rd,Reed
+      """,
+  }
+
+  expect files.run("--csv") == csv_of([
+    "1,Lee/N/A,200 Mill Rd,matched,",
+    "2,c/o Ng,400 Mill Rd,check,the county writes Ng",
+    "3,Ito & Cole,600 Mill Rd,check,the county writes Cole",
+    "4,Tran,800B Mill Rd,confirmed,",
+    "5,Reed,40 Oak Rd,confirmed,",
+  ])
+}
