@@ -70,7 +70,7 @@ pub fn convert(survey: Survey) -> List<Stop> {
     every true_home in 0..survey.homes.size {
       if result[box].status() == :matched
           and survey.names_match(box, true_home)
-          and survey.may_be_within(box, true_home, survey.tolerance) {
+          and survey.is_within_by_shortest_way(box, true_home, survey.tolerance) {
         result[box].home == true_home
       }
     }
@@ -120,7 +120,7 @@ pub fn convert(survey: Survey) -> List<Stop> {
   claim every box in 0..result.size {
     every home in 0..survey.homes.size {
       if pairing.is_clear_case(survey, box, home)
-          and survey.is_within(box, home, survey.tolerance)
+          and survey.is_within_along_route(box, home, survey.tolerance)
           and has_no_close_namesake(survey, box, home)
           and has_sound_reading(survey, box)
           and every other in 0..result.size { not is_offered_unplaced(survey, other, home) } {
@@ -187,11 +187,11 @@ pub proof fn no_match_beside_a_namesake(
       and stops[box].status() == :matched
       and stops[box].home is some(home)
       and rival != home
-      and laid_out.gap(box, rival) returns _
+      and laid_out.gap_along_route(box, rival) returns _
       and pairing.is_namesake(laid_out, box, home, rival)
       and driven.locate(boxes[box].odometer) is some(place)
       and ways.length_to(driven, place, way, numbering.spot(entrance)) is some(length) {
-    laid_out.gap(box, home) is some(gap) and length > gap + tolerance
+    laid_out.gap_along_route(box, home) is some(gap) and length > gap + tolerance
   }
 
   survey.no_way_is_overlooked(driven, boxes, homes, numbering, tolerance, box, rival, entrance, way)
@@ -201,17 +201,17 @@ spec fn is_beyond_doubt(survey: Survey, box: Size, home: Size) -> Bool {
   box < survey.boxes.size
     and home < survey.homes.size
     and survey.boxes[box].mailbox.surnames.is_same_as(survey.homes[home].home.surnames)
-    and survey.gap(box, home) is some(gap)
+    and survey.gap_along_route(box, home) is some(gap)
     and gap <= survey.tolerance
 }
 
 spec fn has_no_close_namesake(survey: Survey, box: Size, home: Size) -> Bool {
   box < survey.boxes.size
     and home < survey.homes.size
-    and survey.gap(box, home) is some(gap)
+    and survey.gap_along_route(box, home) is some(gap)
     and every other in 0..survey.homes.size {
       other == home
-        or not survey.may_be_within(box, other, gap + survey.tolerance)
+        or not survey.is_within_by_shortest_way(box, other, gap + survey.tolerance)
         or not pairing.is_namesake(survey, box, home, other)
     }
 }
@@ -276,7 +276,7 @@ fn choices_for(survey: Survey, box: Size, has_box: [Bool]) -> List<Size> {
   // A namesake that kept the box from being paired may itself be out of reach.
   var homes = likely.map(found => found.home)
   for home in 0..survey.homes.size {
-    gap = survey.least_gap(box, home) else continue
+    gap = survey.gap_by_shortest_way(box, home) else continue
     if gap > survey.reach(:same) + survey.tolerance or homes.has(home) { continue }
     if likely.any(found => pairing.is_close_namesake(survey, box, found.home, home)) {
       homes.push(home)
@@ -338,7 +338,8 @@ fn pairing_doubts(survey: Survey, box: Size, home: Size, choices: [List<Size>]) 
     :different => doubts.push(:different_surname)
   }
 
-  gap = survey.gap(box, home) else panic("a box is only paired with a home that's within reach")
+  gap = survey.gap_along_route(box, home)
+    else panic("a box is only paired with a home that's within reach")
   if gap > survey.tolerance { doubts.push(:far(gap)) }
 
   for other in 0..survey.homes.size {
@@ -368,7 +369,7 @@ fn family_elsewhere(survey: Survey, box: Size, has_box: [Bool]) -> Doubt? {
   names = survey.boxes[box].mailbox.surnames
   var found = List<(Miles, Size)>()
   for home, placed in survey.homes {
-    gap = survey.gap(box, home) else continue
+    gap = survey.gap_along_route(box, home) else continue
     if not has_box[home] and names.is_same_as(placed.home.surnames) { found.push((gap, home)) }
   }
 

@@ -39,7 +39,8 @@ test "each box is placed at its true home, on the true side of the road" (
   made = make_up(seed, is_fine)
   laid_out = made.laid_out()
   for index, box in made.boxes {
-    expect laid_out.gap(index, box.home) is some(gap) and gap <= if is_fine { 0.013 } else { 0.124 }
+    expect laid_out.gap_along_route(index, box.home) is some(gap)
+      and gap <= if is_fine { 0.013 } else { 0.124 }
     if not box.is_near_a_turn { expect laid_out.is_across(index, box.home) == box.is_across }
   }
 }

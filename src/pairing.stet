@@ -93,16 +93,15 @@ pub spec fn leaves_namesakes_open(survey: Survey, home_of: [Size?]) -> Bool {
   }
 }
 
-// Every other home whose surname is the same as or like this one's, or the box's, is farther from
-// the box by more than the tolerance, and so are its corners, unless it's off the route or the
-// carrier has already given it a box.
+// Every namesake is farther from the box by the shortest way than this home is along the route, and
+// by more than the tolerance, unless it's off the route or the carrier has already given it a box.
 spec fn stands_apart(survey: Survey, box: Size, home: Size) -> Bool {
   box < survey.boxes.size
     and home < survey.homes.size
-    and survey.gap(box, home) is some(gap)
+    and survey.gap_along_route(box, home) is some(gap)
     and every other in 0..survey.homes.size {
       if other != home and is_namesake(survey, box, home, other) {
-        not survey.may_be_within(box, other, gap + survey.tolerance)
+        not survey.is_within_by_shortest_way(box, other, gap + survey.tolerance)
           or is_written_in_book(survey, other)
       }
     }
@@ -127,7 +126,7 @@ pub spec fn passes_over_no_likely_home(survey: Survey, home_of: [Size?]) -> Bool
           and home_of[box] is some(home)
           and not is_written_in_book(survey, true_home)
           and survey.names_match(box, true_home)
-          and survey.may_be_within(box, true_home, survey.tolerance) {
+          and survey.is_within_by_shortest_way(box, true_home, survey.tolerance) {
         home == true_home
       }
     }
@@ -164,19 +163,24 @@ pub spec fn is_clear_case(survey: Survey, box: Size, home: Size) -> Bool {
     }
 }
 
-// A box competes for a home if the home is, or is a namesake of, one in its reach with its surname.
-// A close namesake may be a tolerance beyond that reach. A home that has its surname and a corner
-// close by is a rival even to a stranger's.
+// Whether a box might take a home or hold it open. That starts from a home in the box's reach, and
+// takes in namesakes up to one tolerance farther, by the shortest way.
 pub spec fn competes_for(survey: Survey, box: Size, home: Size) -> Bool {
-  if survey.names_match(box, home) and survey.may_be_within(box, home, survey.tolerance * 2) {
+  // A stranger's home is in reach within one tolerance, so a home with the box's own surname can
+  // be its close namesake within two.
+  if survey.names_match(box, home)
+      and survey.is_within_by_shortest_way(box, home, survey.tolerance * 2) {
     return true
   }
 
-  survey.may_be_within(box, home, survey.tolerance * 4) and any near in 0..survey.homes.size {
-    survey.is_in_reach(box, near)
-      and survey.names_match(box, near)
-      and is_namesake(survey, box, near, home)
-  }
+  // A home with the box's surname is in reach within three tolerances, so its close namesakes are
+  // within four.
+  survey.is_within_by_shortest_way(box, home, survey.tolerance * 4)
+    and any near in 0..survey.homes.size {
+      survey.is_in_reach(box, near)
+        and survey.names_match(box, near)
+        and is_namesake(survey, box, near, home)
+    }
 }
 
 // Says of each home whether the carrier wrote its address beside a box.
@@ -263,15 +267,16 @@ fn rivals(
 // Whether another home's surname matches this one's or the box's, and distance can't separate the
 // two. The roadside has no say, since either home's box may be across the road.
 pub fn is_close_namesake(survey: Survey, box: Size, home: Size, other: Size) -> Bool {
-  claim if survey.gap(box, home) is some(gap) {
+  claim if survey.gap_along_route(box, home) is some(gap) {
     result
       == (other != home
-        and survey.may_be_within(box, other, gap + survey.tolerance)
+        and survey.is_within_by_shortest_way(box, other, gap + survey.tolerance)
         and is_namesake(survey, box, home, other))
   }
 
-  other_gap = survey.least_gap(box, other) else return false
-  gap = survey.gap(box, home) else panic("a home is only considered for a box within its reach")
+  other_gap = survey.gap_by_shortest_way(box, other) else return false
+  gap = survey.gap_along_route(box, home)
+    else panic("a home is only considered for a box within its reach")
   if other == home or other_gap > gap + survey.tolerance { return false }
 
   names = survey.homes[other].home.surnames
@@ -281,7 +286,7 @@ pub fn is_close_namesake(survey: Survey, box: Size, home: Size, other: Size) -> 
 spec fn are_close_namesakes(survey: Survey, best: Candidate, homes: [Size]) -> Bool {
   every home in homes {
     home != best.home
-      and survey.may_be_within(best.box, home, best.gap + survey.tolerance)
+      and survey.is_within_by_shortest_way(best.box, home, best.gap + survey.tolerance)
       and is_namesake(survey, best.box, best.home, home)
       and not is_written_in_book(survey, home)
   }

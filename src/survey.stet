@@ -1,4 +1,8 @@
 // The boxes and the homes laid out along the route, and which homes each box could belong to.
+//
+// There are two distances from a box to a home. The gap along the route is the one that a home is
+// chosen by. The gap by the shortest way is never longer, and is only for a namesake, who may be
+// around a corner that the route comes back to much later.
 import ./address { Address, Numbering }
 import ./book { Mailbox }
 import ./county { Home }
@@ -121,9 +125,9 @@ pub fn Survey.unplaced_leg(self, box: Size) -> Size? {
   @route.legs.find_where(leg => leg.has(@boxes[box].mailbox.odometer))
 }
 
-// The distance by road from a box to the nearest pass of a home. It's none if either is off the
-// legs that have miles.
-pub fn Survey.gap(self, box: Size, home: Size) -> Miles? {
+// The distance from a box to the nearest pass of a home, as the route goes. It's none if either is
+// off the legs that have miles.
+pub fn Survey.gap_along_route(self, box: Size, home: Size) -> Miles? {
   claim (result is none) == (@boxes[box].place is none or @homes[home].passes.is_empty())
   claim if result is some(gap) { gap >= 0 }
   claim if result is some(gap) and @boxes[box].place is some(place) {
@@ -153,7 +157,7 @@ pub proof fn gap_is_at_most_the_miles_between(
   require entrance == homes[home].address or entrance == homes[home].lane_end
 
   claim if Survey(driven, boxes, homes, numbering, tolerance) returns survey
-      and survey.gap(box, home) returns found
+      and survey.gap_along_route(box, home) returns found
       and driven.locate(boxes[box].odometer) is some(place)
       and driven.legs[place.leg].road_key == entrance.road_key {
     found is some(gap) and 0 <= gap <= miles.between(place.mile, numbering.spot(entrance).mile)
@@ -177,10 +181,10 @@ pub proof fn no_way_is_overlooked(
   require entrance == homes[home].address or entrance == homes[home].lane_end
 
   claim if Survey(driven, boxes, homes, numbering, tolerance) returns survey
-      and survey.gap(box, home) returns _
+      and survey.gap_along_route(box, home) returns _
       and driven.locate(boxes[box].odometer) is some(place)
       and ways.length_to(driven, place, way, numbering.spot(entrance)) is some(length) {
-    survey.may_be_within(box, home, length)
+    survey.is_within_by_shortest_way(box, home, length)
   }
 
   gap_is_at_most_the_miles_between(driven, boxes, homes, numbering, tolerance, box, home, entrance)
@@ -194,18 +198,18 @@ pub proof fn no_way_is_overlooked(
   }
 }
 
-// The shortest way from a box to a home, which is only for separating namesakes. It's either
-// straight along the box's road, which the gap covers, or by one of the home's corners.
-pub fn Survey.least_gap(self, box: Size, home: Size) -> Miles? {
+// The shortest way either stays on the box's road, which the gap along the route covers, or goes to
+// a turn on the home's road and along that. Those turns are the home's corners.
+pub fn Survey.gap_by_shortest_way(self, box: Size, home: Size) -> Miles? {
   claim every distance: Miles {
-    @may_be_within(box, home, distance) == (result is some(least) and least <= distance)
+    @is_within_by_shortest_way(box, home, distance) == (result is some(least) and least <= distance)
   }
 
   // This saves measuring to most of the county.
   if @homes[home].passes.is_empty() and @homes[home].corners.is_empty() { return none }
 
   if @boxes[box].place is none { return none }
-  var least = @gap(box, home)
+  var least = @gap_along_route(box, home)
   for corner in @homes[home].corners {
     by_corner = @boxes[box].to_turns[corner.end.turn] + corner.distance
     least = min(by_corner, least else by_corner)
@@ -222,7 +226,7 @@ pub fn Survey.likeness(self, box: Size, home: Size) -> Likeness {
 // only if that's nearer.
 pub fn Survey.is_at_lane_end(self, box: Size, home: Size) -> Bool {
   place = @boxes[box].place else return true
-  gap = @gap(box, home) else return true
+  gap = @gap_along_route(box, home) else return true
   @homes[home].at_lane_end().any(pass => pass.gap(place.position) == gap)
 }
 
@@ -234,7 +238,7 @@ fn Survey.nearer_passes(self, box: Size, home: Size) -> [Pass] {
 // At a turnaround both passes are nearest, and a box there isn't across from either side.
 pub fn Survey.is_across(self, box: Size, home: Size) -> Bool {
   place = @boxes[box].place else return false
-  gap = @gap(box, home) else return false
+  gap = @gap_along_route(box, home) else return false
   side = @boxes[box].mailbox.side
   not @nearer_passes(box, home).any(pass => pass.side == side and pass.gap(place.position) == gap)
 }
@@ -244,7 +248,7 @@ pub data Candidate {
   box: Size,
   home: Size,
   likeness: Likeness,
-  gap: Miles,
+  gap: Miles,   // along the route
   cost: Miles,  // the gap, and a penalty if the box is on the wrong side
 }
 
@@ -258,15 +262,17 @@ pub fn Survey.reach(self, likeness: Likeness) -> Miles {
 
 pub fn Survey.roadside_penalty(self) -> Miles { @tolerance.div(2, :up) }
 
-pub spec fn Survey.is_within(self, box: Size, home: Size, distance: Miles) -> Bool {
-  box < @boxes.size and home < @homes.size and @gap(box, home) is some(gap) and gap <= distance
+pub spec fn Survey.is_within_along_route(self, box: Size, home: Size, distance: Miles) -> Bool {
+  box < @boxes.size
+    and home < @homes.size
+    and @gap_along_route(box, home) is some(gap)
+    and gap <= distance
 }
 
-// The home is within that distance of the box, along the route or by one of its corners.
-pub spec fn Survey.may_be_within(self, box: Size, home: Size, distance: Miles) -> Bool {
+pub spec fn Survey.is_within_by_shortest_way(self, box: Size, home: Size, distance: Miles) -> Bool {
   if box >= @boxes.size or home >= @homes.size or @boxes[box].place is none { return false }
 
-  @is_within(box, home, distance) or any corner in @homes[home].corners {
+  @is_within_along_route(box, home, distance) or any corner in @homes[home].corners {
     @boxes[box].to_turns.get(corner.end.turn) is some(to_turn)
       and to_turn + corner.distance <= distance
   }
@@ -277,13 +283,17 @@ pub spec fn Survey.names_match(self, box: Size, home: Size) -> Bool {
 }
 
 pub spec fn Survey.is_in_reach(self, box: Size, home: Size) -> Bool {
-  @is_within(box, home, if @names_match(box, home) { @tolerance * 3 } else { @tolerance })
+  @is_within_along_route(
+    box,
+    home,
+    if @names_match(box, home) { @tolerance * 3 } else { @tolerance },
+  )
 }
 
 // The wrong side of the road adds half the tolerance at most, rounded up to a thousandth.
 pub spec fn Survey.is_measured(self, candidate: Candidate) -> Bool {
   @is_in_reach(candidate.box, candidate.home)
-    and @gap(candidate.box, candidate.home) == candidate.gap
+    and @gap_along_route(candidate.box, candidate.home) == candidate.gap
     and @likeness(candidate.box, candidate.home) == candidate.likeness
     and 0 <= (candidate.cost - candidate.gap) * 2 <= @tolerance + 0.001
 }
@@ -300,7 +310,7 @@ pub fn Survey.candidates(self, box: Size) -> List<Candidate> {
 
   var found = List<Candidate>()
   for home in 0..@homes.size {
-    gap = @gap(box, home) else continue
+    gap = @gap_along_route(box, home) else continue
     if gap > @reach(:same) { continue }  // This saves comparing names with most of the county.
     likeness = @likeness(box, home)
     if gap > @reach(likeness) { continue }

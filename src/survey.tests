@@ -4,14 +4,14 @@ fn ranked_homes(sample: Survey) -> List<Size> { sample.candidates(0).map(found =
 
 test "a gap is measured to the nearest pass" {
   sample = survey_of(out_and_back, ["1,0.6", "2,3.3", "3,4.1"], ["500,Mill Rd", "500,Oak Rd"])
-  expect sample.gap(0, 0) == 0.1 and sample.gap(1, 0) == 0.2
-  expect sample.gap(2, 0) is none and sample.gap(0, 1) is none
+  expect sample.gap_along_route(0, 0) == 0.1 and sample.gap_along_route(1, 0) == 0.2
+  expect sample.gap_along_route(2, 0) is none and sample.gap_along_route(0, 1) is none
 }
 
 test "a gap goes around a corner, and stops at a lane's end" {
   sample =
     survey_of("0,Mill Rd,0,1\n1,Oak Rd,3,2\n2", ["1,1"], ["2960,Oak Rd", "900,Fox Ln,,990 Mill Rd"])
-  expect sample.gap(0, 0) == 0.04 and sample.gap(0, 1) == 0.01
+  expect sample.gap_along_route(0, 0) == 0.04 and sample.gap_along_route(0, 1) == 0.01
 }
 
 test "which side is across depends on the direction of travel" {
@@ -47,9 +47,9 @@ test "a home's distance and roadside are its nearer place's, or its lane's end's
   // She passes the lane's end on her right, and the home on her left. The first box is halfway.
   route = "0,Mill Rd,0,1\n1,Fox Ln,0.001,1.001\n2"
   sample = survey_of(route, ["1,1.45", "2,1.451", "3,1.9"], ["901,Fox Ln,,1000 Mill Rd"])
-  expect sample.gap(0, 0) == 0.45 and not sample.is_across(0, 0)
-  expect sample.gap(1, 0) == 0.449 and sample.is_across(1, 0)
-  expect sample.gap(2, 0) == 0
+  expect sample.gap_along_route(0, 0) == 0.45 and not sample.is_across(0, 0)
+  expect sample.gap_along_route(1, 0) == 0.449 and sample.is_across(1, 0)
+  expect sample.gap_along_route(2, 0) == 0
 }
 
 // The second home has the first one's lane's end for its address, and the third has its address.
@@ -65,10 +65,10 @@ test "a home with two places is measured just as a home at the nearer one would 
   homes = ["{number},Fox Ln,Lee,{end} Mill Rd", "{end},Mill Rd,Lee", "{number}A,Fox Ln,Lee"]
   sample = survey_of(route, boxes.map(row => row[..]), homes.map(row => row[..]))
   for box in 0..boxes.size {
-    to_end = sample.gap(box, 1) else continue
-    nearer = if sample.gap(box, 2) is some(gap) and gap < to_end { 2 } else { 1 }
+    to_end = sample.gap_along_route(box, 1) else continue
+    nearer = if sample.gap_along_route(box, 2) is some(gap) and gap < to_end { 2 } else { 1 }
     expect sample.is_at_lane_end(box, 0) == (nearer == 1)
-    expect sample.gap(box, 0) == sample.gap(box, nearer)
+    expect sample.gap_along_route(box, 0) == sample.gap_along_route(box, nearer)
     expect sample.is_across(box, 0) == sample.is_across(box, nearer)
 
     found = sample.candidates(box)

@@ -139,7 +139,7 @@ test "a rival is measured by the shortest way" (seed: Int) {
   for box, placed in made.boxes {
     reached = made.flood(placed)
     for home, house in made.homes {
-      expect laid_out.least_gap(box, home) == made.shortest_way(reached, house)
+      expect laid_out.gap_by_shortest_way(box, home) == made.shortest_way(reached, house)
     }
   }
 }
@@ -153,7 +153,7 @@ test "no box is matched with a namesake at most the tolerance farther, by any wa
       if stop.status() != :matched { continue }
       matched_count += 1
       home = stop.home else panic("a matched box has a home")
-      gap = laid_out.gap(box, home) else panic("a matched home is on the route")
+      gap = laid_out.gap_along_route(box, home) else panic("a matched home is on the route")
       reached = made.flood(made.boxes[box])
       for other, house in made.homes {
         if other == home or house.surname != made.boxes[box].surname { continue }
