@@ -4,7 +4,7 @@ import ./book { Mailbox }
 import ./county { Home }
 import ./miles { Miles }
 import ./pairing
-import ./route { Route }
+import ./route { Leg, Route }
 import ./survey { Survey, Tolerance }
 import ./ways { Way }
 
@@ -134,7 +134,7 @@ pub fn convert(survey: Survey) -> List<Stop> {
   choices = List.filled_by(home_of.size, box => {
     if home_of[box] is not none { return List<Size>() }
     leg = survey.unplaced_leg(box) else return choices_for(survey, box, has_box)
-    choices_along(survey, box, leg)
+    choices_along(survey, box, survey.route.legs[leg])
   })
 
   List.filled_by(home_of.size, box => Stop {
@@ -224,7 +224,7 @@ spec fn is_offered_unplaced(survey: Survey, box: Size, home: Size) -> Bool {
   survey.names_match(box, home)
     and survey.boxes[box].mailbox.written_home is none
     and survey.unplaced_leg(box) is some(leg)
-    and survey.homes[home].is_along(leg)
+    and survey.homes[home].is_along(survey.route.legs[leg])
 }
 
 // The reading is on a leg with miles, it's in order, and its leg's two lengths differ by no more
@@ -278,7 +278,7 @@ fn choices_for(survey: Survey, box: Size, has_box: [Bool]) -> List<Size> {
   for home in 0..survey.homes.size {
     gap = survey.gap_by_shortest_way(box, home) else continue
     if gap > survey.reach(:same) + survey.tolerance or homes.has(home) { continue }
-    if likely.any(found => pairing.is_close_namesake(survey, box, found.home, home)) {
+    if likely.any(found => pairing.is_close_namesake(survey, box, found.home, found.gap, home)) {
       homes.push(home)
     }
   }
@@ -287,7 +287,7 @@ fn choices_for(survey: Survey, box: Size, has_box: [Bool]) -> List<Size> {
 }
 
 // With no distance to go by, any home on the road that has the box's surname may be its own.
-fn choices_along(survey: Survey, box: Size, unplaced_leg: Size) -> List<Size> {
+fn choices_along(survey: Survey, box: Size, unplaced_leg: Leg) -> List<Size> {
   claim every home in 0..survey.homes.size {
     result.has(home)
       == (survey.homes[home].is_along(unplaced_leg) and survey.names_match(box, home))
@@ -343,7 +343,7 @@ fn pairing_doubts(survey: Survey, box: Size, home: Size, choices: [List<Size>]) 
   if gap > survey.tolerance { doubts.push(:far(gap)) }
 
   for other in 0..survey.homes.size {
-    if pairing.is_close_namesake(survey, box, home, other) { doubts.push(:namesake(other)) }
+    if pairing.is_close_namesake(survey, box, home, gap, other) { doubts.push(:namesake(other)) }
   }
 
   for other, homes in choices {

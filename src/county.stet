@@ -17,6 +17,8 @@ pub fn Home.entrance_on(self, road_key: Str) -> read Address? {
   if @address.road_key == road_key { @address } else { none }
 }
 
+pub fn Home.is_on(self, road_key: Str) -> Bool { @entrance_on(road_key) is not none }
+
 pub type County {
   pub readonly homes: List<Home>,
   pub readonly known_roads: Set<Text>,  // the keys of those in the road column or the route

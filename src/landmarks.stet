@@ -14,7 +14,7 @@ pub data Landmark {
 
 // Returns them in the book's order.
 pub fn along(leg: Leg, boxes: [Mailbox], homes: [Home], numbering: Numbering) -> List<Landmark> {
-  on_road = homes.filter(home => home.entrance_on(leg.road_key) is not none)
+  on_road = homes.filter(home => home.is_on(leg.road_key))
   var found = List<Landmark>()
   for index, box in boxes {
     if not leg.has(box.odometer) or book.runs_backward(boxes, index, other => other.odometer) {

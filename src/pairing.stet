@@ -3,6 +3,7 @@
 // The strongest evidence is taken first, so each pairing narrows the choices for weaker ones. It
 // doesn't look for the most pairs, since one more pair isn't worth moving a box off its best home.
 // Nor does it use the order of the boxes, which in a cluster has nothing to do with their homes.
+import ./miles { Miles }
 import ./survey { Candidate, Survey }
 
 // Returns the home of each box, or none for a box that's left to the carrier.
@@ -249,7 +250,7 @@ fn rivals(
   var found = List<Size>()
   for home in 0..survey.homes.size {
     // Only the carrier's word rules out a namesake. One of our own pairings might be wrong.
-    if not is_written[home] and is_close_namesake(survey, best.box, best.home, home) {
+    if not is_written[home] and is_close_namesake(survey, best.box, best.home, best.gap, home) {
       found.push(home)
     }
   }
@@ -265,9 +266,10 @@ fn rivals(
 }
 
 // Whether another home's surname matches this one's or the box's, and distance can't separate the
-// two. The roadside has no say, since either home's box may be across the road.
-pub fn is_close_namesake(survey: Survey, box: Size, home: Size, other: Size) -> Bool {
-  claim if survey.gap_along_route(box, home) is some(gap) {
+// two. The roadside has no say, since either home's box may be across the road. The gap is this
+// home's along the route, which a caller finds once for all the others.
+pub fn is_close_namesake(survey: Survey, box: Size, home: Size, gap: Miles, other: Size) -> Bool {
+  claim if survey.gap_along_route(box, home) == gap {
     result
       == (other != home
         and survey.is_within_by_shortest_way(box, other, gap + survey.tolerance)
@@ -275,8 +277,6 @@ pub fn is_close_namesake(survey: Survey, box: Size, home: Size, other: Size) -> 
   }
 
   other_gap = survey.gap_by_shortest_way(box, other) else return false
-  gap = survey.gap_along_route(box, home)
-    else panic("a home is only considered for a box within its reach")
   if other == home or other_gap > gap + survey.tolerance { return false }
 
   names = survey.homes[other].home.surnames

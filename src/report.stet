@@ -139,8 +139,8 @@ pub fn page(survey: Survey, stops: [Stop]) -> Text {
 fn leftover_homes(survey: Survey, stops: [Stop]) -> Text {
   var rows = List<List<Text>>()
   for index, placed in survey.homes {
-    is_on_route = placed.passes.any(pass => pass.shortfall == 0)
-    if is_on_route and not stops.any(stop => stop.home == index or stop.choices.has(index)) {
+    if placed.is_driven_by()
+        and not stops.any(stop => stop.home == index or stop.choices.has(index)) {
       rows.push(["", placed.home.address.text, placed.home.surnames.text])
     }
   }

@@ -7,7 +7,7 @@ import ./address { Address, Numbering }
 import ./book { Mailbox }
 import ./county { Home }
 import ./miles { Miles, Reading }
-import ./route { Corner, Pass, Place, Route }
+import ./route { Corner, Leg, Pass, Place, Route }
 import ./surnames { Likeness }
 import ./ways { RoadMap, Way }
 
@@ -17,14 +17,18 @@ pub data PlacedBox {
   to_turns: List<Miles>,  // the shortest way from its place, if it has one, to each turn
 }
 
-// Each box looks at the passes of every home in the county, so the rest of a home is kept out of
-// the way, behind a pointer.
+// Each box looks at every home in the county, so this is kept as small as two pointers.
 pub data PlacedHome {
   home: Frozen<Home>,
-  passes: List<Pass>,     // those of its lane's end, if it has one, and then those of its address
-  lane_end_count: Size,   // how many of them are the lane's end's
-  corners: List<Corner>,  // those of both places
-} where lane_end_count <= passes.size
+  site: Frozen<Site>?,  // none if neither of its places is on one of the route's roads
+}
+
+// Where a home stands in relation to the route.
+pub data Site {
+  at_address: List<Pass>,
+  at_lane_end: List<Pass>,  // empty if it has no lane
+  corners: List<Corner>,    // those of both places
+}
 
 // How far a corrected reading may be from the truth.
 pub type Tolerance = Reading where it > 0
@@ -79,10 +83,19 @@ pub fn Survey.new(
   // It has the corners of both places, and no others.
   claim every placed in result.homes {
     every corner: Corner {
-      placed.corners.has(corner)
+      placed.corners().has(corner)
         == (driven.is_corner(corner, numbering.spot(placed.home.address))
           or (placed.home.lane_end is some(lane_end)
             and driven.is_corner(corner, numbering.spot(lane_end))))
+    }
+  }
+
+  // It's along a leg just when one of those places is on the leg's road.
+  claim every placed in result.homes {
+    every leg in driven.legs {
+      placed.is_along(leg)
+        == (placed.home.address.road_key == leg.road_key
+          or (placed.home.lane_end is some(lane_end) and lane_end.road_key == leg.road_key))
     }
   }
 
@@ -99,25 +112,47 @@ fn PlacedBox.new(mailbox: Mailbox, driven: Route, roads: RoadMap) -> PlacedBox {
 }
 
 fn PlacedHome.new(home: Home, driven: Route, numbering: Numbering) -> PlacedHome {
-  var passes = List<Pass>(), corners = List<Corner>()
-  if home.lane_end is some(lane_end) {
-    passes = driven.passes(numbering.spot(lane_end))
-    corners = driven.corners(numbering.spot(lane_end))
+  if not driven.legs.any(leg => home.is_on(leg.road_key)) {
+    return PlacedHome { home: Frozen.of(home), site: none }
   }
 
-  lane_end_count = passes.size
-  passes.append(driven.passes(numbering.spot(home.address)))
-  corners.append(driven.corners(numbering.spot(home.address)))
-  PlacedHome { home: Frozen.of(home), passes, lane_end_count, corners }
+  own = numbering.spot(home.address)
+  var site = Site { at_address: driven.passes(own), at_lane_end: [], corners: driven.corners(own) }
+  if home.lane_end is some(lane_end) {
+    site.at_lane_end = driven.passes(numbering.spot(lane_end))
+    site.corners.append(driven.corners(numbering.spot(lane_end)))
+  }
+
+  PlacedHome { home: Frozen.of(home), site: Frozen.of(site) }
 }
 
-pub fn PlacedHome.is_along(self, leg: Size) -> Bool {
-  @corners.any(corner => corner.end.leg == leg)
+// Whether either of a home's places is on a leg's road. Asking for a site first saves comparing
+// roads with most of the county.
+pub fn PlacedHome.is_along(self, leg: Leg) -> Bool {
+  @site is not none and @home.is_on(leg.road_key)
 }
 
-fn PlacedHome.at_lane_end(self) -> [Pass] { @passes[..@lane_end_count] }
+// Whether a leg with miles drives right by either of a home's places.
+pub fn PlacedHome.is_driven_by(self) -> Bool {
+  @at_address().any(pass => pass.shortfall == 0) or @at_lane_end().any(pass => pass.shortfall == 0)
+}
 
-fn PlacedHome.at_address(self) -> [Pass] { @passes[@lane_end_count..] }
+fn PlacedHome.at_address(self) -> [Pass] {
+  site = @site else return []
+  site.at_address
+}
+
+fn PlacedHome.at_lane_end(self) -> [Pass] {
+  site = @site else return []
+  site.at_lane_end
+}
+
+spec fn PlacedHome.passes(self) -> [Pass] { @at_address() + @at_lane_end() }
+
+spec fn PlacedHome.corners(self) -> [Corner] {
+  site = @site else return []
+  site.corners
+}
 
 // The leg that a box was read on, if no leg with miles has its reading.
 pub fn Survey.unplaced_leg(self, box: Size) -> Size? {
@@ -128,16 +163,24 @@ pub fn Survey.unplaced_leg(self, box: Size) -> Size? {
 // The distance from a box to the nearest pass of a home, as the route goes. It's none if either is
 // off the legs that have miles.
 pub fn Survey.gap_along_route(self, box: Size, home: Size) -> Miles? {
-  claim (result is none) == (@boxes[box].place is none or @homes[home].passes.is_empty())
+  claim (result is none) == (@boxes[box].place is none or @homes[home].passes().is_empty())
   claim if result is some(gap) { gap >= 0 }
   claim if result is some(gap) and @boxes[box].place is some(place) {
-    @homes[home].passes.any(pass => pass.gap(place.position) == gap)
-      and @homes[home].passes.all(pass => pass.gap(place.position) >= gap)
+    @homes[home].passes().any(pass => pass.gap(place.position) == gap)
+      and @homes[home].passes().all(pass => pass.gap(place.position) >= gap)
   }
 
   place = try @boxes[box].place
-  nearest = try @homes[home].passes.min_by(pass => pass.gap(place.position))
-  nearest.gap(place.position)
+  site = try @homes[home].site
+  to_address = nearest_gap(site.at_address, place)
+  to_lane_end = nearest_gap(site.at_lane_end, place) else return to_address
+  min(to_lane_end, to_address else to_lane_end)
+}
+
+fn nearest_gap(passes: [Pass], place: Place) -> Miles? {
+  var least = (try passes.first()).gap(place.position)
+  for pass in passes[1..] { least = min(least, pass.gap(place.position)) }
+  least
 }
 
 // A box is never taken to be farther from a home than the county's miles put it from the home's
@@ -193,7 +236,7 @@ pub proof fn no_way_is_overlooked(
     corner = Corner { end, distance: miles.between(driven.mile_at(end) else spot.mile, spot.mile) }
     prove if Survey(driven, boxes, homes, numbering, tolerance) returns survey
         and driven.is_corner(corner, spot) {
-      survey.homes[home].corners.has(corner)
+      survey.homes[home].corners().has(corner)
     }
   }
 }
@@ -205,12 +248,10 @@ pub fn Survey.gap_by_shortest_way(self, box: Size, home: Size) -> Miles? {
     @is_within_by_shortest_way(box, home, distance) == (result is some(least) and least <= distance)
   }
 
-  // This saves measuring to most of the county.
-  if @homes[home].passes.is_empty() and @homes[home].corners.is_empty() { return none }
-
+  site = try @homes[home].site
   if @boxes[box].place is none { return none }
   var least = @gap_along_route(box, home)
-  for corner in @homes[home].corners {
+  for corner in site.corners {
     by_corner = @boxes[box].to_turns[corner.end.turn] + corner.distance
     least = min(by_corner, least else by_corner)
   }
@@ -222,12 +263,15 @@ pub fn Survey.likeness(self, box: Size, home: Size) -> Likeness {
   @boxes[box].mailbox.surnames.likeness(@homes[home].home.surnames)
 }
 
-// Whether a box is measured to the end of a home's lane. It's measured to the home's own address
-// only if that's nearer.
+// Whether a box is taken to stand at the end of a home's lane. It is unless the home's own address
+// is measured, and is the nearer.
 pub fn Survey.is_at_lane_end(self, box: Size, home: Size) -> Bool {
+  claim if result { @homes[home].home.lane_end is not none }
+
+  if @homes[home].home.lane_end is none { return false }
   place = @boxes[box].place else return true
   gap = @gap_along_route(box, home) else return true
-  @homes[home].at_lane_end().any(pass => pass.gap(place.position) == gap)
+  nearest_gap(@homes[home].at_lane_end(), place) == gap
 }
 
 // The passes of whichever of a home's two places the box is measured to.
@@ -272,7 +316,7 @@ pub spec fn Survey.is_within_along_route(self, box: Size, home: Size, distance: 
 pub spec fn Survey.is_within_by_shortest_way(self, box: Size, home: Size, distance: Miles) -> Bool {
   if box >= @boxes.size or home >= @homes.size or @boxes[box].place is none { return false }
 
-  @is_within_along_route(box, home, distance) or any corner in @homes[home].corners {
+  @is_within_along_route(box, home, distance) or any corner in @homes[home].corners() {
     @boxes[box].to_turns.get(corner.end.turn) is some(to_turn)
       and to_turn + corner.distance <= distance
   }

@@ -76,3 +76,8 @@ test "a home with two places is measured just as a home at the nearer one would 
       == found.first_where(candidate => candidate.home == nearer)?.cost
   }
 }
+
+test "a box is never at the lane's end of a home with no lane, measured or not" {
+  sample = survey_of(one_way, ["1,1", "2,9"], ["1000,Mill Rd", "1000,Oak Rd"])
+  expect not sample.is_at_lane_end(each(0, 1), each(0, 1))
+}
