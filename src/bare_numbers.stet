@@ -5,13 +5,11 @@
 import ./address { BareNumber }
 import ./county { County, Home }
 import ./miles { Reading }
+import ./readings { Stretch }
 import ./route { Leg, Route }
 
 // Why a number doesn't stand for just one of the county's addresses.
 pub data Refusal { message: Text }
-
-// Where a box may really be, by the odometer. It's just the box's reading unless that's in doubt.
-pub data Stretch { low: Reading, high: Reading }
 
 // Returns the county's index of the home.
 pub fn find_home(

@@ -1,8 +1,9 @@
 // The carrier's book of boxes.
-import ./address { Side }
-import ./bare_numbers { Stretch }
+import ./address { BareNumber, Side }
+import ./bare_numbers
 import ./county { County }
 import ./miles { Reading }
+import ./readings { Readings }
 import ./route { Route }
 import ./sheet { Row }
 import ./surnames { Surnames }
@@ -27,14 +28,28 @@ pub fn read(text: Str, listed: County, driven: Route) -> List<Mailbox> {
 
   rows = sheet.rows(text, required_columns)
 
-  // A bad reading is refused when its row is reached, so the first mistake is the one reported.
-  readings = rows.filter_map(row => miles.parse_reading(try row.get("odometer")))
+  // A bare number needs the readings after its own, so they're all parsed first. But a bad one is
+  // only refused when its row is reached, so that the first mistake is the one reported.
+  odometers: Readings = rows.map(row => row.get_reading("odometer"))
   var boxes = List<Mailbox>()
   for box, row in rows {
     invariant boxes.size == box
     invariant every index in 0..box { is_read_from(boxes[index], rows[index], listed, driven) }
 
-    boxes.push(read_box(row, box, readings, listed, driven))
+    label = row.text("box")
+    odometer = odometers[box] else fail row.bad_reading("odometer")
+    surnames = Surnames(row.get("surname") else "")
+    side = read_side(row)
+    written_home: Size? = if read_bare_number(row) is some(number) {
+      stretch = readings.around(odometers, box).stretch()
+      bare_numbers.find_home(number, odometer, stretch, driven, listed) catch refusal {
+        fail row.mistake(refusal.message)
+      }
+    } else {
+      read_full_address(row, listed)
+    }
+
+    boxes.push(Mailbox { label, odometer, surnames, side, written_home })
   }
 
   boxes
@@ -57,18 +72,6 @@ spec fn is_read_from(box: Mailbox, row: Row, listed: County, driven: Route) -> B
     and listed.homes[index].address.key() == parsed.key()
 }
 
-fn read_box(row: Row, box: Size, readings: [Reading], listed: County, driven: Route) -> Mailbox {
-  claim if succeeds { is_read_from(result, row, listed, driven) }
-
-  Mailbox {
-    label: row.text("box"),
-    odometer: row.reading("odometer"),
-    surnames: Surnames(row.get("surname") else ""),
-    side: read_side(row),
-    written_home: read_written_home(row, box, readings, listed, driven),
-  }
-}
-
 fn read_side(row: Row) -> Side {
   // Rural carriers deliver from the right, so that's where nearly every box is.
   written = row.get("side") else return :right
@@ -79,42 +82,12 @@ fn read_side(row: Row) -> Side {
   }
 }
 
-fn read_written_home(
-  row: Row,
-  box: Size,
-  readings: [Reading],
-  listed: County,
-  driven: Route,
-) -> Size? {
-  if address.parse_bare(try row.get("address")) is some(number) {
-    odometer = row.reading("odometer")
-    stretch = stretch_of(readings, box)
-    return bare_numbers.find_home(number, odometer, stretch, driven, listed) catch refusal {
-      fail row.mistake(refusal.message)
-    }
-  }
+fn read_bare_number(row: Row) -> BareNumber? { address.parse_bare(try row.get("address")) }
 
+// Returns the county's index of the home, or none if the cell is blank.
+fn read_full_address(row: Row, listed: County) -> Size? {
   written = try row.address("address", listed.known_roads)
   listed.find(written) else fail row.mistake("{written.text} isn't in the county's list")
 }
 
-// Where the readings run backward, a box's own may be right, or it may belong between its
-// neighbors'.
-fn stretch_of(readings: [Reading], box: Size) -> Stretch {
-  own = readings[box]
-  if not runs_backward(readings, box, reading => reading) { return Stretch { low: own, high: own } }
-
-  before = readings[..box].last_where(other => other != own) else 0
-  after = readings[box + 1..].first_where(other => other != own) else miles.highest_reading
-  Stretch { low: min(own, min(before, after)), high: max(own, max(before, after)) }
-}
-
-// Whether the odometer falls on the way into or out of this box's row of equal readings. One
-// reading may have been copied down the row, so its boxes share the doubt.
-pub fn runs_backward<Entry>(boxes: [Entry], box: Size, reading_of: fn(Entry) -> Reading) -> Bool {
-  reading = reading_of(boxes[box])
-  before = boxes[..box].find_last_where(other => reading_of(other) != reading)
-  after = boxes[box + 1..].find_where(other => reading_of(other) != reading)
-  (before is some(earlier) and reading_of(boxes[earlier]) > reading)
-    or (after is some(later) and reading_of(boxes[box + 1 + later]) < reading)
-}
+pub fn readings_of(boxes: [Mailbox]) -> Readings { boxes.map(box => box.odometer) }

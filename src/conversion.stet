@@ -4,6 +4,7 @@ import ./book { Mailbox }
 import ./county { Home }
 import ./miles { Miles }
 import ./pairing
+import ./readings
 import ./route { Leg, Route }
 import ./survey { Survey, Tolerance }
 import ./ways { Way }
@@ -385,10 +386,7 @@ fn reading_doubts(survey: Survey, box: Size) -> List<Doubt> {
 
   // When two readings run backward there's no telling which is wrong, so both are marked.
   var doubts = List<Doubt>()
-  if book.runs_backward(survey.boxes, box, other => other.mailbox.odometer) {
-    doubts.push(:out_of_order)
-  }
-
+  if readings.around(survey.odometers, box).run_backward() { doubts.push(:out_of_order) }
   if not survey.route.legs[place.leg].is_plausible() { doubts.push(:implausible_leg) }
   doubts
 }

@@ -4,6 +4,7 @@ import ./address { Numbering }
 import ./book { Mailbox }
 import ./county { Home }
 import ./miles { Reading }
+import ./readings
 import ./route { Leg }
 
 pub data Landmark {
@@ -15,11 +16,10 @@ pub data Landmark {
 // Returns them in the book's order.
 pub fn along(leg: Leg, boxes: [Mailbox], homes: [Home], numbering: Numbering) -> List<Landmark> {
   on_road = homes.filter(home => home.is_on(leg.road_key))
+  odometers = book.readings_of(boxes)
   var found = List<Landmark>()
   for index, box in boxes {
-    if not leg.has(box.odometer) or book.runs_backward(boxes, index, other => other.odometer) {
-      continue
-    }
+    if not leg.has(box.odometer) or readings.around(odometers, index).run_backward() { continue }
 
     home = known_home(box, homes, on_road) else continue
     entrance = home.entrance_on(leg.road_key) else continue  // A written one may be elsewhere.

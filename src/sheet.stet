@@ -76,11 +76,20 @@ pub fn Row.mistake(self, message: Str) -> Mistake { Mistake { line: @line, messa
 // Returns none if the cell is blank or the file has no such column.
 pub fn Row.get(self, column: Str) -> Str? { try @cells.get(column) }
 
-pub fn Row.text(self, column: Str) -> Str { @get(column) else fail @mistake("{column} is blank") }
+pub fn Row.text(self, column: Str) -> Str { @get(column) else fail @blank(column) }
+
+fn Row.blank(self, column: Str) -> Mistake { @mistake("{column} is blank") }
 
 pub fn Row.reading(self, column: Str) -> Reading {
-  miles.parse_reading(@text(column))
-    else fail @mistake("{column} should be miles, from 0 to 999999.999")
+  @get_reading(column) else fail @bad_reading(column)
+}
+
+// Returns none if the cell is blank or isn't miles. `bad_reading` then says which.
+pub fn Row.get_reading(self, column: Str) -> Reading? { miles.parse_reading(try @get(column)) }
+
+pub fn Row.bad_reading(self, column: Str) -> Mistake {
+  if @get(column) is none { return @blank(column) }
+  @mistake("{column} should be miles, from 0 to 999999.999")
 }
 
 // Returns none if the cell is blank.

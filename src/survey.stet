@@ -7,6 +7,7 @@ import ./address { Address, Numbering }
 import ./book { Mailbox }
 import ./county { Home }
 import ./miles { Miles, Reading }
+import ./readings { Readings }
 import ./route { Corner, Leg, Pass, Place, Route }
 import ./surnames { Likeness }
 import ./ways { RoadMap, Way }
@@ -40,14 +41,17 @@ pub const default_tolerance: Tolerance = 0.1
 pub data Survey {
   route: Route,
   boxes: List<PlacedBox>,
+  odometers: Readings,  // those of the boxes
   homes: List<PlacedHome>,
   tolerance: Tolerance,
 }
-  where every box in boxes {
-    if box.place is some(place) {
-      place.leg < route.legs.size and route.legs[place.leg].span is not none
+  where odometers.size == boxes.size,
+    every index, box in boxes { odometers[index] == box.mailbox.odometer },
+    every box in boxes {
+      if box.place is some(place) {
+        place.leg < route.legs.size and route.legs[place.leg].span is not none
+      }
     }
-  }
 
 pub fn Survey.new(
   take driven: Route,
@@ -102,7 +106,8 @@ pub fn Survey.new(
   roads = RoadMap(driven)
   placed_boxes = boxes.map(mailbox => PlacedBox(mailbox, driven, roads))
   placed_homes = homes.map(home => PlacedHome(home, driven, numbering))
-  Survey { route: driven, boxes: placed_boxes, homes: placed_homes, tolerance }
+  odometers = book.readings_of(boxes)
+  Survey { route: driven, boxes: placed_boxes, odometers, homes: placed_homes, tolerance }
 }
 
 fn PlacedBox.new(mailbox: Mailbox, driven: Route, roads: RoadMap) -> PlacedBox {
