@@ -1,3 +1,4 @@
+import ./doubts { Doubt }
 import ./samples { one_way, out_and_back, survey_of }
 
 fn stops(route: Str, boxes: [Str], homes: [Str]) -> List<Stop> {

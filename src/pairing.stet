@@ -108,6 +108,17 @@ spec fn stands_apart(survey: Survey, box: Size, home: Size) -> Bool {
     }
 }
 
+pub spec fn has_no_close_namesake(survey: Survey, box: Size, home: Size) -> Bool {
+  box < survey.boxes.size
+    and home < survey.homes.size
+    and survey.gap_along_route(box, home) is some(gap)
+    and every other in 0..survey.homes.size {
+      other == home
+        or not survey.is_within_by_shortest_way(box, other, gap + survey.tolerance)
+        or not is_namesake(survey, box, home, other)
+    }
+}
+
 pub spec fn is_namesake(survey: Survey, box: Size, home: Size, other: Size) -> Bool {
   survey.homes[other].home.surnames.likeness(survey.homes[home].home.surnames) is :same | :alike
     or survey.names_match(box, other)

@@ -2,9 +2,10 @@
 import csv
 import printf
 import unicode
-import ./conversion { Doubt, Status, Stop }
+import ./doubts { Doubt }
 import ./miles
 import ./placing { Placing }
+import ./stops { Status, Stop }
 import ./survey { Survey }
 
 // One box's line of the list.

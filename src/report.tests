@@ -1,3 +1,4 @@
+import ./conversion
 import ./samples { one_way, out_and_back, route_of, survey_of }
 import ./turns
 
