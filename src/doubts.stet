@@ -4,6 +4,7 @@ import ./miles { Miles }
 import ./pairing { has_no_close_namesake }
 import ./readings
 import ./survey { Survey }
+import ./unplaced
 
 pub type Doubt =
   | alike_surname
@@ -105,7 +106,7 @@ fn family_elsewhere(survey: Survey, box: Size, has_box: [Bool]) -> Doubt? {
 fn reading_doubts(survey: Survey, box: Size) -> List<Doubt> {
   claim result.is_empty() == has_sound_reading(survey, box)
 
-  if survey.unplaced_leg(box) is not none { return [:unplaced_leg] }
+  if unplaced.leg_of(survey, box) is not none { return [:unplaced_leg] }
   place = survey.boxes[box].place else return [:off_route]
 
   // When two readings run backward there's no telling which is wrong, so both are marked.

@@ -159,12 +159,6 @@ spec fn PlacedHome.corners(self) -> [Corner] {
   site.corners
 }
 
-// The leg that a box was read on, if no leg with miles has its reading.
-pub fn Survey.unplaced_leg(self, box: Size) -> Size? {
-  if @boxes[box].place is not none { return none }
-  @route.legs.find_where(leg => leg.has(@boxes[box].mailbox.odometer))
-}
-
 // The distance from a box to the nearest pass of a home, as the route goes. It's none if either is
 // off the legs that have miles.
 pub fn Survey.gap_along_route(self, box: Size, home: Size) -> Miles? {
