@@ -28,8 +28,8 @@ pub fn pair(survey: Survey) -> List<Size?> {
 
   // A home is spoken for once it has a box, or is one of the choices that are left to the carrier.
   var is_spoken_for = copy is_written
-  offered = strongest_first(survey)
-  for at, candidate in offered {
+  ranked = strongest_first(survey)
+  for at, candidate in ranked {
     // Neither half of a pair can be taken again.
     invariant every box in 0..home_of.size {
       if home_of[box] is some(home) {
@@ -45,8 +45,8 @@ pub fn pair(survey: Survey) -> List<Size?> {
     invariant every box in 0..home_of.size {
       every home in 0..survey.homes.size {
         if is_clear_case(survey, box, home) and home_of[box] != home {
-          not is_decided[box] and not is_spoken_for[home] and any later in at..offered.size {
-            offered[later].box == box and offered[later].home == home
+          not is_decided[box] and not is_spoken_for[home] and any later in at..ranked.size {
+            ranked[later].box == box and ranked[later].home == home
           }
         }
       }
@@ -85,38 +85,42 @@ pub spec fn shares_only_on_evidence(survey: Survey, home_of: [Size?]) -> Bool {
   }
 }
 
-// Where the program chose the home, distance separates it from all of its namesakes.
+// Where the program chose the home, distance separates it from every namesake that isn't written.
 pub spec fn leaves_namesakes_open(survey: Survey, home_of: [Size?]) -> Bool {
   home_of.size == survey.boxes.size and every box in 0..home_of.size {
     if survey.boxes[box].mailbox.written_home is none and home_of[box] is some(home) {
-      stands_apart(survey, box, home)
+      has_no_unwritten_close_namesake(survey, box, home)
     }
   }
 }
 
-// Every namesake is farther from the box by the shortest way than this home is along the route, and
-// by more than the tolerance, unless it's off the route or the carrier has already given it a box.
-spec fn stands_apart(survey: Survey, box: Size, home: Size) -> Bool {
-  box < survey.boxes.size
-    and home < survey.homes.size
-    and survey.gap_along_route(box, home) is some(gap)
-    and every other in 0..survey.homes.size {
-      if other != home and is_namesake(survey, box, home, other) {
-        not survey.is_within_by_shortest_way(box, other, gap + survey.tolerance)
-          or is_written_in_book(survey, other)
-      }
-    }
+// Distance separates a home from all of its namesakes. A `matched` stop needs this.
+pub spec fn has_no_close_namesake(survey: Survey, box: Size, home: Size) -> Bool {
+  has_gap(survey, box, home)
+    and every other in 0..survey.homes.size { not is_inseparable(survey, box, home, other) }
 }
 
-pub spec fn has_no_close_namesake(survey: Survey, box: Size, home: Size) -> Bool {
+// The same, but for namesakes that the carrier has written beside a box. That's enough for the home
+// to be chosen, with a mark.
+spec fn has_no_unwritten_close_namesake(survey: Survey, box: Size, home: Size) -> Bool {
+  has_gap(survey, box, home) and every other in 0..survey.homes.size {
+    not is_inseparable(survey, box, home, other) or is_written_in_book(survey, other)
+  }
+}
+
+spec fn has_gap(survey: Survey, box: Size, home: Size) -> Bool {
   box < survey.boxes.size
     and home < survey.homes.size
+    and survey.gap_along_route(box, home) is not none
+}
+
+// The other home is a namesake, and by the shortest way it's at most the tolerance farther from the
+// box than this home is along the route.
+spec fn is_inseparable(survey: Survey, box: Size, home: Size, other: Size) -> Bool {
+  other != home
     and survey.gap_along_route(box, home) is some(gap)
-    and every other in 0..survey.homes.size {
-      other == home
-        or not survey.is_within_by_shortest_way(box, other, gap + survey.tolerance)
-        or not is_namesake(survey, box, home, other)
-    }
+    and survey.is_within_by_shortest_way(box, other, gap + survey.tolerance)
+    and is_namesake(survey, box, home, other)
 }
 
 pub spec fn is_namesake(survey: Survey, box: Size, home: Size, other: Size) -> Bool {
@@ -149,12 +153,13 @@ pub spec fn passes_over_no_likely_home(survey: Survey, home_of: [Size?]) -> Bool
 pub spec fn chooses_within_reach(survey: Survey, home_of: [Size?]) -> Bool {
   home_of.size == survey.boxes.size and every box in 0..home_of.size {
     if survey.boxes[box].mailbox.written_home is none and home_of[box] is some(home) {
-      is_offered(survey, box, home)
+      is_eligible(survey, box, home)
     }
   }
 }
 
-spec fn is_offered(survey: Survey, box: Size, home: Size) -> Bool {
+// A box with a matching surname in reach may only be given such a home.
+spec fn is_eligible(survey: Survey, box: Size, home: Size) -> Bool {
   survey.is_in_reach(box, home) and every other in 0..survey.homes.size {
     if survey.is_in_reach(box, other) and survey.names_match(box, other) {
       survey.names_match(box, home)
@@ -169,7 +174,7 @@ pub spec fn is_clear_case(survey: Survey, box: Size, home: Size) -> Bool {
     and survey.likeness(box, home) == :same
     and survey.boxes[box].mailbox.written_home is none
     and not is_written_in_book(survey, home)
-    and stands_apart(survey, box, home)
+    and has_no_unwritten_close_namesake(survey, box, home)
     and every other in 0..survey.boxes.size {
       other == box or not competes_for(survey, other, home)
     }
@@ -205,14 +210,14 @@ fn written_homes(survey: Survey) -> List<Bool> {
   })
 }
 
-// A box with a surname that matches a home nearby is never offered a stranger's. If it loses that
-// home, it's more likely to be the family's second box.
+// A box with a surname that matches a home nearby is never eligible for a stranger's. If it loses
+// that home, it's more likely to be the family's second box.
 fn strongest_first(survey: Survey) -> List<Candidate> {
   claim every candidate in result {
-    survey.is_measured(candidate) and is_offered(survey, candidate.box, candidate.home)
+    survey.is_measured(candidate) and is_eligible(survey, candidate.box, candidate.home)
   }
 
-  // Every home in reach with the box's own surname is offered, ahead of the rest and nearest first.
+  // Every home in reach with the box's own surname is listed, ahead of the rest and nearest first.
   claim every box in 0..survey.boxes.size {
     every home in 0..survey.homes.size {
       if survey.is_in_reach(box, home) and survey.likeness(box, home) == :same {
@@ -229,14 +234,14 @@ fn strongest_first(survey: Survey) -> List<Candidate> {
     }
   }
 
-  var offered = List<Candidate>()
+  var eligible = List<Candidate>()
   for box in 0..survey.boxes.size {
     found = survey.candidates(box)
     has_match = found.any(candidate => candidate.likeness.is_match)
-    offered.append(found.filter(candidate => candidate.likeness.is_match == has_match))
+    eligible.append(found.filter(candidate => candidate.likeness.is_match == has_match))
   }
 
-  offered.sorted_by(candidate => candidate.rank())
+  eligible.sorted_by(candidate => candidate.rank())
 }
 
 // Returns the other homes that the evidence can't rule out in favor of the best one.
@@ -253,7 +258,7 @@ fn rivals(
       and (is_spoken_for[home] or not is_written[home])
   }
 
-  claim if result.is_empty() { stands_apart(survey, best.box, best.home) }
+  claim if result.is_empty() { has_no_unwritten_close_namesake(survey, best.box, best.home) }
 
   // A home with the box's own surname has no rivals but its close namesakes.
   claim if best.likeness == :same { are_close_namesakes(survey, best, result) }
