@@ -1,15 +1,23 @@
 // Street addresses, and what a house number says about where a home is.
 import ./miles { Miles, Reading }
+import ./sheet { Row }
 import ./spelling
 
-pub type HouseNumber = Int where 0 <= it <= 999_999
+pub type NumberValue = Int where 0 <= it <= 999_999
 
-pub data Address {
-  text: Text,  // as it was written, such as "1200A Mill Road"
-  number: HouseNumber,
-  suffix: Text,
-  road_key: Text,
+pub data HouseNumber {
+  text: Text,  // as it was written, such as "1200A"
+  value: NumberValue,
+  suffix: Text,  // its letters, in lower case
 }
+
+pub data Address { number: HouseNumber, road: Text, road_key: Text }
+
+// As it was written, such as "1200A Mill Road".
+pub fn Address.text(self) -> Text { "{@number.text} {@road}" }
+
+// Two spellings of one address have the same key.
+pub fn Address.key(self) -> Text { "{@number.value}{@number.suffix} {@road_key}" }
 
 // Reads a number, which may have letters after it, and then a road. Only the keys of the known
 // roads can tell 200 N Mill Rd from 200N Mill Rd.
@@ -49,36 +57,32 @@ fn starts_with_fraction_or_unit(text: Str) -> Bool {
     or unit_words.has(word.cut('.').0.lower_ascii())
 }
 
-// A house number with no road.
-pub data BareNumber {
-  text: Text,  // as it was written, such as "1200A"
-  number: HouseNumber,
-  suffix: Text,
-}
+const digits = ascii_set("0123456789")
 
 // Reads a number with nothing after it but its letters.
-pub fn parse_bare(text: Str) -> BareNumber? {
+pub fn parse_bare(text: Str) -> HouseNumber? {
   // So a full address is never taken for one.
   claim if text.has(' ') { result is none }
 
   digits_end = text.skip(0, digits)
-  number = try HouseNumber.of(try text[..digits_end].to_int())
+  value = try NumberValue.of(try text[..digits_end].to_int())
   suffix = text[digits_end..].lower_ascii()
   if not suffix.bytes.all(byte => byte.is_letter()) { return none }
 
-  BareNumber { text, number, suffix }
+  HouseNumber { text, value, suffix }
 }
 
-pub fn BareNumber.on(self, road: Str, road_key: Str) -> Address {
-  claim result.number == @number and result.suffix == @suffix and result.road_key == road_key
+pub fn HouseNumber.on(self, road: Str, road_key: Str) -> Address {
+  claim result.number == self and result.road_key == road_key
 
-  Address { text: "{@text} {road}", number: @number, suffix: @suffix, road_key }
+  Address { number: self, road, road_key }
 }
 
-const digits = ascii_set("0123456789")
-
-// Two spellings of one address have the same key.
-pub fn Address.key(self) -> Text { "{@number}{@suffix} {@road_key}" }
+// Reads the address in a cell, or returns none if the cell is blank.
+pub fn read(row: Row, column: Str, known_roads: Set<Text>) -> Address? {
+  parse(try row.get(column), known_roads)
+    else fail row.mistake("{column} should be like 1200 Mill Rd")
+}
 
 pub type Side = left | right
 
@@ -99,12 +103,14 @@ pub fn Numbering.spot(self, address: Address) -> Spot {
   claim result.road_key == address.road_key
 
   // The mile is the number's, to within a thousandth.
-  claim result.mile.units * @per_mile <= address.number * 1000 < (result.mile.units + 1) * @per_mile
-  claim (result.side == @odd_side) == (address.number % 2 != 0)
+  claim result.mile.units * @per_mile
+    <= address.number.value * 1000
+    < (result.mile.units + 1) * @per_mile
+  claim (result.side == @odd_side) == (address.number.value % 2 != 0)
 
   Spot {
     road_key: address.road_key,
-    mile: Miles.units(address.number * 1000 / @per_mile),
-    side: if address.number % 2 == 1 { @odd_side } else { opposite(@odd_side) },
+    mile: Miles.units(address.number.value * 1000 / @per_mile),
+    side: if address.number.value % 2 == 1 { @odd_side } else { opposite(@odd_side) },
   }
 }

@@ -2,7 +2,7 @@
 //
 // The road comes from the odometer alone. A leg's miles can have no say, since they may be worked
 // out from this very address, and giving back what --miles printed mustn't change it.
-import ./address { BareNumber }
+import ./address { HouseNumber }
 import ./county { County, Home }
 import ./miles { Reading }
 import ./readings { Stretch }
@@ -13,7 +13,7 @@ pub data Refusal { message: Text }
 
 // Returns the county's index of the home.
 pub fn find_home(
-  number: BareNumber,
+  number: HouseNumber,
   odometer: Reading,
   stretch: Stretch,
   driven: Route,
@@ -44,7 +44,7 @@ pub fn find_home(
     rival = listed.find(number.on(leg.road, leg.road_key)) else continue
     if rival == home { continue }
 
-    choices = "{listed.homes[home].address.text} or {listed.homes[rival].address.text}"
+    choices = "{listed.homes[home].address.text()} or {listed.homes[rival].address.text()}"
     place = if leg.has(odometer) { "at this turn" } else { "where the readings run backward" }
     fail Refusal { message: "{number.text} could be {choices} {place}, so write the road too" }
   }
@@ -54,7 +54,7 @@ pub fn find_home(
 
 // This home, and no other, has the number on a road that she's driving at the reading.
 pub spec fn is_only_home_at(
-  number: BareNumber,
+  number: HouseNumber,
   odometer: Reading,
   driven: Route,
   listed: County,
@@ -69,7 +69,7 @@ pub spec fn is_only_home_at(
 }
 
 spec fn has_no_rival(
-  number: BareNumber,
+  number: HouseNumber,
   stretch: Stretch,
   driven: Route,
   listed: County,
@@ -87,12 +87,12 @@ spec fn has_no_rival(
 }
 
 // It's the home's own address that counts. Its lane's end doesn't, and nor do the leg's miles.
-spec fn has_number_on(home: Home, number: BareNumber, leg: Leg) -> Bool {
+spec fn has_number_on(home: Home, number: HouseNumber, leg: Leg) -> Bool {
   home.address.key() == number.on(leg.road, leg.road_key).key()
 }
 
 // Names the number on each road that these legs drive, once for each road.
-fn why_unlisted(number: BareNumber, legs: [Leg]) -> Text {
+fn why_unlisted(number: HouseNumber, legs: [Leg]) -> Text {
   var tried = List<Text>(), road_keys = Set<Text>()
   for leg in legs {
     if road_keys.add(leg.road_key) { tried.push("{number.text} {leg.road}") }

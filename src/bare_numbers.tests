@@ -9,7 +9,7 @@ fn meaning(written: Str, odometer: Reading, turns: Str, homes: [Str]) -> Text {
     return refusal.message
   }
 
-  listed.homes[home].address.text
+  listed.homes[home].address.text()
 }
 
 // Mill Road and then Oak Road, with each leg's miles written or blank.

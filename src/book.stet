@@ -1,5 +1,5 @@
 // The carrier's book of boxes.
-import ./address { BareNumber, Side }
+import ./address { HouseNumber, Side }
 import ./bare_numbers
 import ./county { County }
 import ./miles { Reading }
@@ -82,12 +82,12 @@ fn read_side(row: Row) -> Side {
   }
 }
 
-fn read_bare_number(row: Row) -> BareNumber? { address.parse_bare(try row.get("address")) }
+fn read_bare_number(row: Row) -> HouseNumber? { address.parse_bare(try row.get("address")) }
 
 // Returns the county's index of the home, or none if the cell is blank.
 fn read_full_address(row: Row, listed: County) -> Size? {
-  written = try row.address("address", listed.known_roads)
-  listed.find(written) else fail row.mistake("{written.text} isn't in the county's list")
+  written = try address.read(row, "address", listed.known_roads)
+  listed.find(written) else fail row.mistake("{written.text()} isn't in the county's list")
 }
 
 pub fn readings_of(boxes: [Mailbox]) -> Readings { boxes.map(box => box.odometer) }

@@ -57,7 +57,7 @@ fn forty_beside(box: Size, readings: [Reading], roads: [Str]) -> Text {
   driven = route_of("0,Mill Rd,0,1\n1,Oak Rd,,\n2,Elm Rd,0,1\n3")
   boxes = book_of(rows.map(row => row[..]), listed, driven) catch mistake { return mistake.message }
 
-  listed.homes[boxes[box].written_home else panic("40 is written")].address.text
+  listed.homes[boxes[box].written_home else panic("40 is written")].address.text()
 }
 
 const all_roads: [Str] = ["Mill Rd", "Oak Rd", "Elm Rd"]

@@ -55,7 +55,7 @@ pub fn read(text: Str, driven: Route) -> County {
 
     // A home that was listed twice could be given two boxes.
     key = home.address.key()
-    if index_by_key.has(key) { fail row.mistake("{home.address.text} is listed twice") }
+    if index_by_key.has(key) { fail row.mistake("{home.address.text()} is listed twice") }
     index_by_key[key] = homes.size
     homes.push(home)
   }
@@ -70,6 +70,6 @@ fn read_home(row: Row, known_roads: Set<Text>) -> Home {
   Home {
     address: home_address,
     surnames: Surnames(row.get("surname") else ""),
-    lane_end: row.address("lane_end", known_roads),
+    lane_end: address.read(row, "lane_end", known_roads),
   }
 }

@@ -6,8 +6,8 @@ fn read_list(text: Str) -> County { read(text, Route { legs: [] }) }
 
 test "a home up a lane has an address and a lane's end" {
   homes = county_of(["12 A,Mill Rd,Lee", "300,Fox Ln,,1250 Mill Rd"]).homes
-  expect homes.map(home => home.address.text) == ["12A Mill Rd", "300 Fox Ln"]
-  expect homes.map(home => home.lane_end?.text else "-") == ["-", "1250 Mill Rd"]
+  expect homes.map(home => home.address.text()) == ["12A Mill Rd", "300 Fox Ln"]
+  expect homes.map(home => home.lane_end?.text() else "-") == ["-", "1250 Mill Rd"]
 }
 
 fn lane_end_heading() -> Text {
@@ -60,12 +60,12 @@ test "a home that's accepted has the number that the county wrote, and its road"
   written = "120{after}"
   listed = county_of(["{written},Mill Rd,Lee"]) catch _ { return }
   found = listed.homes[0].address
-  expect found.number == written[..written.skip(0, ascii_set("0123456789"))].to_int()
+  expect found.number.value == written[..written.skip(0, ascii_set("0123456789"))].to_int()
   expect found.road_key == "mill rd"
 }
 
 test "the units are the words that README.md lists, and any other word is the number's letters" {
   unit = each("#", "Apt", "Apartment", "Lot", "Rear", "Suite", "Unit", "Bldg C")
   expect county_of(["1000 {unit},Mill Rd,Lee"]) fails Mistake { line: 2, .. }
-  expect county_of(["1000 Upper,Mill Rd,Lee"]).homes[0].address.text == "1000Upper Mill Rd"
+  expect county_of(["1000 Upper,Mill Rd,Lee"]).homes[0].address.text() == "1000Upper Mill Rd"
 }

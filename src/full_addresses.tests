@@ -52,8 +52,8 @@ test "before a road, a lone letter is the number's, and a fraction or a unit is 
       }
 
       found = read_in(column, written, road, ["1360,{road}", "1360{suffix},{road}"])
-      expect found.number == 1360 and found.suffix == suffix
-      expect found.text.lower_ascii() == "1360{suffix} {road.lower_ascii()}"
+      expect found.number.value == 1360 and found.number.suffix == suffix
+      expect found.text().lower_ascii() == "1360{suffix} {road.lower_ascii()}"
     }
   }
 }
@@ -64,7 +64,7 @@ test "all that follows the number is the road, if the county has such a road" {
     for road in roads {
       homes: List<Text> = ["1360{letters else ""},{road}", "1360,{follower} {road}"]
       found = read_in(column, "1360 {follower} {road}", road, homes)
-      expect found.suffix == "" and found.text == "1360 {follower} {road}"
+      expect found.number.suffix == "" and found.text() == "1360 {follower} {road}"
     }
   }
 }
@@ -74,14 +74,14 @@ test "so it is if only her turns have that road, and then the book can't name a 
     written = "1360 {follower} Mill Rd"
     homes: List<Text> = ["1360{letters else ""},Mill Rd"]
     found = read_in(:lane_end, written, "{follower} MILL ROAD", homes)
-    expect found.suffix == "" and found.text == written
+    expect found.number.suffix == "" and found.text() == written
     expect read_in(:address, written, "{follower} MILL ROAD", homes) fails Mistake { line: 3, .. }
   }
 }
 
 test "a lane may end on a road that's in neither file" {
   written = "1360 {each("Old Mill Rd", "N Oak Rd", "E Street", "8 Mile Rd", "Lotus Ln", "Rt 1/9")}"
-  expect read_in(:lane_end, written, "Mill Rd", []).text == written
+  expect read_in(:lane_end, written, "Mill Rd", []).text() == written
 }
 
 test "the county's own number may have the same letters, and no fraction or unit" {
@@ -92,6 +92,6 @@ test "the county's own number may have the same letters, and no fraction or unit
       continue
     }
 
-    expect read_in(:address, "1360{suffix} Mill Rd", "Mill Rd", homes).suffix == suffix
+    expect read_in(:address, "1360{suffix} Mill Rd", "Mill Rd", homes).number.suffix == suffix
   }
 }

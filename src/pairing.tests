@@ -4,7 +4,7 @@ import ./samples { one_way, out_and_back, survey_of }
 fn numbers(route: Str, boxes: [Str], homes: [Str]) -> Text {
   sample = survey_of(route, boxes, homes)
   cells = pair(sample).map(paired => {
-    if paired is some(home) { "{sample.homes[home].home.address.number}" } else { Text("-") }
+    if paired is some(home) { "{sample.homes[home].home.address.number.value}" } else { Text("-") }
   })
 
   cells.join(" ")

@@ -19,7 +19,7 @@ fn lines(survey: Survey, stops: [Stop]) -> List<Line> {
     line.box == stop.mailbox.label
       and line.status == stop.status()
       and if stop.home is some(home) {
-        line.address == survey.homes[home].home.address.text
+        line.address == survey.homes[home].home.address.text()
       } else {
         line.address == ""
       }
@@ -30,7 +30,7 @@ fn lines(survey: Survey, stops: [Stop]) -> List<Line> {
     Line {
       box: stop.mailbox.label,
       surname: stop.mailbox.surnames.text,
-      address: if stop.home is some(home) { survey.homes[home].home.address.text } else { "" },
+      address: if stop.home is some(home) { survey.homes[home].home.address.text() } else { "" },
       status: stop.status(),
       note: remarks(survey, stops, box).join("; "),
     }
@@ -57,7 +57,7 @@ fn remarks(survey: Survey, stops: [Stop], box: Size) -> List<Text> {
 fn directions(survey: Survey, stops: [Stop], box: Size, home: Size) -> List<Text> {
   var found = List<Text>()
   if survey.homes[home].home.lane_end is some(lane_end) and survey.is_at_lane_end(box, home) {
-    found.push("up the lane at {lane_end.text}")
+    found.push("up the lane at {lane_end.text()}")
   }
 
   if survey.is_across(box, home) { found.push("across the road") }
@@ -76,8 +76,8 @@ fn choice(survey: Survey, stops: [Stop], home: Size) -> Text {
 
 fn home_with_name(survey: Survey, index: Size) -> Text {
   home = survey.homes[index].home
-  if home.surnames.text.is_empty() { return home.address.text }
-  "{home.address.text} ({home.surnames.text})"
+  if home.surnames.text.is_empty() { return home.address.text() }
+  "{home.address.text()} ({home.surnames.text})"
 }
 
 fn explanation(survey: Survey, stops: [Stop], stop: Stop, doubt: Doubt) -> Text {
@@ -142,7 +142,7 @@ fn leftover_homes(survey: Survey, stops: [Stop]) -> Text {
   for index, placed in survey.homes {
     if placed.is_driven_by()
         and not stops.any(stop => stop.home == index or stop.choices.has(index)) {
-      rows.push(["", placed.home.address.text, placed.home.surnames.text])
+      rows.push(["", placed.home.address.text(), placed.home.surnames.text])
     }
   }
 

@@ -1,7 +1,6 @@
 // A CSV file that a person typed or exported, whose columns are found by their headings.
 import csv
 import unicode
-import ./address { Address }
 import ./miles { Reading }
 
 // Something that the file's author has to mend.
@@ -90,10 +89,4 @@ pub fn Row.get_reading(self, column: Str) -> Reading? { miles.parse_reading(try 
 pub fn Row.bad_reading(self, column: Str) -> Mistake {
   if @get(column) is none { return @blank(column) }
   @mistake("{column} should be miles, from 0 to 999999.999")
-}
-
-// Returns none if the cell is blank.
-pub fn Row.address(self, column: Str, known_roads: Set<Text>) -> Address? {
-  address.parse(try @get(column), known_roads)
-    else fail @mistake("{column} should be like 1200 Mill Rd")
 }
