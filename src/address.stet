@@ -23,31 +23,47 @@ pub fn Address.key(self) -> Text { "{@number.value}{@number.suffix} {@road_key}"
 // roads can tell 200 N Mill Rd from 200N Mill Rd.
 pub fn parse(text: Str, known_roads: Set<Text>) -> Address? {
   (number, some(rest)) = text.cut(' ') else return none
-  as_written = try parse_apart(number, rest)
-  if known_roads.has(as_written.road_key) { return as_written }
-  if starts_with_fraction_or_unit(rest) { return none }
 
-  (word, some(road)) = rest.cut(' ') else return as_written
+  // All that follows the number is the road if that's a known one, however it begins.
+  rest_key = spelling.road_key(rest)
+  if known_roads.has(rest_key) { return assemble(number, rest, rest_key) }
+
+  // Otherwise a lone letter before a known road belongs to the number.
+  (letter, after_letter) = cut_lone_letter(rest)
+  if letter is some(suffix) {
+    road_key = spelling.road_key(after_letter)
+    if known_roads.has(road_key) { return assemble("{number}{suffix}", after_letter, road_key) }
+  }
+
+  // Otherwise it's taken for a road that's in neither file, but it may begin with something else.
+  assemble(number, rest, rest_key, unexplained: after_letter)
+}
+
+// Splits "A. Mill Rd" into A and Mill Rd. Text that has no such letter is left whole.
+fn cut_lone_letter(text: Str) -> (Str?, Str) {
+  (word, some(rest)) = text.cut(' ') else return (none, text)
   letter = word.trim_suffix(".")
-  if letter.size != 1 or not letter[0].is_letter() { return as_written }
-  if known_roads.has(spelling.road_key(road)) { return parse_apart("{number}{letter}", road) }
-  if starts_with_fraction_or_unit(road) { none } else { as_written }
+  if letter.size == 1 and letter[0].is_letter() { (letter, rest) } else { (none, text) }
 }
 
 // Reads a number and a road that are already apart. A space may come before the number's letters.
 pub fn parse_apart(number: Str, road: Str) -> Address? {
   // Without their spaces, "12 3" would be read as 123, and "12 Bldg C" as 12BldgC.
-  if number.cut(' ').1 is some(rest)
-      and (rest.bytes.any(byte => byte.is_digit() or byte == ' ')
-        or starts_with_fraction_or_unit(rest)) {
-    return none
-  }
+  after_space = number.cut(' ').1 else ""
+  if after_space.bytes.any(byte => byte.is_digit() or byte == ' ') { return none }
 
-  road_key = spelling.road_key(road)
-  if road_key.is_empty() { return none }
-  (try parse_bare(number.replace(" ", ""))).on(road, road_key)
+  assemble(number.replace(" ", ""), road, spelling.road_key(road), unexplained: after_space)
 }
 
+// Every address that's read comes through here. What's unexplained is any text after the number
+// that no known road accounts for, and that's the only place where a fraction or a unit is looked
+// for.
+fn assemble(number: Str, road: Str, road_key: Str, unexplained: Str = "") -> Address? {
+  if road_key.is_empty() or starts_with_fraction_or_unit(unexplained) { return none }
+  (try parse_bare(number)).on(road, road_key)
+}
+
+// README.md lists these for the carrier.
 const unit_words: [Str] = ["apartment", "apt", "lot", "rear", "suite", "unit"]
 
 fn starts_with_fraction_or_unit(text: Str) -> Bool {
