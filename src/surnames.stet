@@ -7,12 +7,15 @@ data Surname { key: Text, word_keys: List<Text>, family_key: Text? }
 
 pub type Surnames {
   pub readonly text: Text,
-  names: List<Surname>,   // whatever may be a surname, which is enough to be alike
-  sure_keys: List<Text>,  // what has to be shared to be the same, sorted and with no repeats
-  needs_all_keys: Bool,   // sharing just one isn't enough, since it may be a first name
+  sure: SureKeys,           // these decide whether two names are the same
+  possible: List<Surname>,  // these decide whether they're alike
 }
 
-const between_names = ascii_set("/&")
+// What another name has to share to be the same.
+data SureKeys {
+  keys: List<Text>,  // sorted, and with no repeats
+  needs_all: Bool,   // sharing just one isn't enough, since it may be a first name
+}
 
 // These are matched as they're written, since N/A has the same key as the surname Na.
 const words_for_nobody: [Str] = [
@@ -21,17 +24,15 @@ const words_for_nobody: [Str] = [
 
 // Reads one surname, none, or a household's, as in "Miller/Garcia".
 pub fn Surnames.new(text: Str) -> Surnames {
+  parts = parts_of(text)
+  Surnames { text, sure: sure_keys(parts), possible: possible_surnames(parts) }
+}
+
+// What's between a name's slashes, without case or accents. The blank parts go first, since they're
+// known by how they're written, and folding turns a full-width slash into a plain one.
+fn parts_of(text: Str) -> List<Text> {
   folded = text_search.fold(without_blank_parts(text))
-  names = folded.split_in(between_names).map(Surname.new)
-  parts = household(folded)
-  var sure_keys = parts.map(part => Surname(part).key).filter(key => not key.is_empty()).sorted()
-  sure_keys.dedup()
-  Surnames {
-    text,
-    names: names.filter(name => not name.key.is_empty()),
-    sure_keys,
-    needs_all_keys: parts.size > 1 and parts.any(part => part.has(' ') or part.has(',')),
-  }
+  folded.split('/').map(part => Text(part.trim()))
 }
 
 // Leaves out whatever is between slashes and would be blank by itself.
@@ -54,12 +55,29 @@ fn is_blank(name: Str) -> Bool {
 }
 
 // Only a slash surely stands between two people, since an & may be as in Miller & Sons. Even a
-// slash doesn't if it follows a lone letter, as in c/o.
-fn household(text: Str) -> List<Str> {
-  parts = text.split('/').map(part => part.trim())
-  is_abbreviated = parts[..parts.size - 1].any(part => words_of(part).last()?.size == 1)
-  if is_abbreviated { [text] } else { parts }
+// slash doesn't if it's in an abbreviation, and then the whole name has one key.
+fn sure_keys(parts: [Text]) -> SureKeys {
+  var keys = parts.map(part => key_of(part)).filter(key => not key.is_empty())
+  if parts[..parts.size - 1].any(part => ends_in_lone_ascii_character(part)) {
+    return SureKeys { keys: [keys.join("")], needs_all: false }
+  }
+
+  keys.sort()
+  keys.dedup()
+  SureKeys { keys, needs_all: parts.size > 1 and parts.any(part => part.has(' ') or part.has(',')) }
 }
+
+// As the part before the slash does in c/o or 2/Lee. This differs from `is_lone_letter`, since a
+// digit counts here, and a letter such as Ж doesn't.
+fn ends_in_lone_ascii_character(part: Str) -> Bool { words_of(part).last()?.size == 1 }
+
+// Whatever is beside a slash or an & may be a surname.
+fn possible_surnames(parts: [Text]) -> List<Surname> {
+  names = parts.flat_map(part => part.split('&').map(Surname.new))
+  names.filter(name => not name.key.is_empty())
+}
+
+fn key_of(name: Str) -> Text { words_of(name).join("") }
 
 fn Surname.new(name: Str) -> Surname {
   word_keys = words_of(name)
@@ -82,8 +100,8 @@ fn family_name(name: Str) -> Text? {
 fn is_lone_letter(word: Str) -> Bool { word.char_list() is [char] and unicode.is_letter(char) }
 
 pub fn Surnames.is_same_as(self, other: Surnames) -> Bool {
-  if @needs_all_keys or other.needs_all_keys { return @sure_keys == other.sure_keys }
-  @sure_keys.any(key => other.sure_keys.has(key))
+  if @sure.needs_all or other.sure.needs_all { return @sure.keys == other.sure.keys }
+  @sure.keys.any(key => other.sure.keys.has(key))
 }
 
 // The cases run from the best evidence to the worst.
@@ -98,8 +116,8 @@ pub fn Surnames.likeness(self, other: Surnames) -> Likeness {
   claim (result == :same) == @is_same_as(other)
 
   if @is_same_as(other) { return :same }
-  if @names.is_empty() or other.names.is_empty() { return :unknown }
-  is_alike = @names.any(mine => other.names.any(theirs => are_alike(mine, theirs)))
+  if @possible.is_empty() or other.possible.is_empty() { return :unknown }
+  is_alike = @possible.any(mine => other.possible.any(theirs => are_alike(mine, theirs)))
   if is_alike { :alike } else { :different }
 }
 
