@@ -38,7 +38,13 @@ pub fn doubts_about(
 
   var doubts = List<Doubt>()
   if home is some(paired) { doubts.append(pairing_doubts(survey, box, paired, choices)) }
-  if family_elsewhere(survey, box, has_box) is some(doubt) { doubts.push(doubt) }
+
+  // Most boxes have found their family, which saves a search of the county.
+  is_with_family = home is some(paired) and survey.likeness(box, paired).is_match
+  if not is_with_family and family_elsewhere(survey, box, has_box) is some(doubt) {
+    doubts.push(doubt)
+  }
+
   doubts + reading_doubts(survey, box)
 }
 
