@@ -177,6 +177,12 @@ pub fn Survey.gap_along_route(self, box: Size, home: Size) -> Miles? {
 }
 
 fn nearest_gap(passes: [Pass], place: Place) -> Miles? {
+  claim (result is none) == passes.is_empty()
+  claim if result is some(gap) {
+    passes.any(pass => pass.gap(place.position) == gap)
+      and passes.all(pass => pass.gap(place.position) >= gap)
+  }
+
   var least = (try passes.first()).gap(place.position)
   for pass in passes[1..] { least = min(least, pass.gap(place.position)) }
   least
