@@ -5,10 +5,11 @@
    refused.
 2. No home gets two boxes unless I wrote its address beside both, even when it's looked for in two
    places, or a box has its surname on both passes of a road.
-3. The program never chooses between namesakes that distance can't separate. Distance separates them
-   when the rival, by the shortest way, is more than the tolerance farther from the box than its home
-   is along the route. The roadside never does, since either box may stand across the road. Once I've
-   written all but one, the program suggests that one with a mark, since it may be a second box.
+3. The program never chooses between neighbors who share a surname or a family name when distance
+   can't separate them. It separates them when the rival, by the shortest way, is more than the
+   tolerance farther from the box than its home is along the route. The roadside never does, since
+   either box may stand across the road. Once I've written all but one, the program suggests that
+   one with a mark, since it may be a second box.
 4. An address that I wrote beside a box is the one that it gets.
 5. A stop without a mark has the right surname at the right distance. Any guess is marked.
 6. An odometer that runs steadily fast or slow doesn't move a box, and its error isn't carried past
@@ -27,12 +28,15 @@
 
 ### Files
 - Columns that the program doesn't use are ignored, but no two may have the same heading. `lane_end`
-  may also be headed `lane end`, `lane-end` or `laneend`, in capitals or not, and always needs a road.
-- A cell that runs over more than one line is refused, in any column of any file, with the line where
-  it begins. A lone CR inside quotes counts as a line's end.
+  may also be headed `lane end`, `lane-end` or `laneend`, in capitals or not, and always needs a
+  road.
+- A cell that runs over more than one line is refused, in any column of any file, with the line
+  where it begins. A lone CR inside quotes counts as a line's end.
 - The same box number may appear twice in the book, and counts as two boxes.
 - Miles have at most three decimal places and six whole digits, and house numbers have at most six
   digits. An odometer that rolls over has to be written as if it hadn't.
+- A leg with just one of `from` and `to` blank is refused.
+- The CSV has no byte-order mark.
 - A control character is printed as �, in the list's table and in its CSV. But `--miles` prints each
   road as the turns have it, with no � and no ' before a formula, since either could make it another
   road when it's given back.
@@ -56,16 +60,18 @@
 
 ### Surnames
 - Surnames ignore case, accents, spaces and punctuation. Two are alike if one is a word of the other
-  or several in a row, as in Van Dyke Jr, or if they're one slip apart and the longer has five letters
-  or more. They're also alike if their family names are the same, or one slip apart by that rule.
+  or several in a row, as in Van Dyke Jr, or if they're one slip apart and the longer has five
+  letters or more. They're also alike if their family names are the same, or one slip apart by that
+  rule.
 - A family name is the last word before any comma, leaving out lone letters and Jr, Sr, II, III and
-  IV. Any mark sets off a word, even a hyphen. So Mary Smith-Jones is like Tom Jones and a bare Smith.
+  IV. Any mark sets off a word, even a hyphen. So Mary Smith-Jones is like Tom Jones and a bare
+  Smith.
 - A name's parts are what's between its slashes, leaving out any that would be blank by itself, such
   as Unknown or N/A. Two names that share a part are the same, with two exceptions, in which sharing
   is only alike. If there are several parts and one has a space or a comma inside, as in John/Sue
-  Yoder, the other name needs just the same parts, in any order. If a slash follows a word that's one
-  digit or one letter from A to Z, accents aside, as in c/o or 2/Lee, the name is the same only as a
-  whole, in its own order. Sharing what's beside an `&` is only alike too.
+  Yoder, the other name needs just the same parts, in any order. If a slash follows a word that's
+  one digit or one letter from A to Z, accents aside, as in c/o or 2/Lee, the name is the same only
+  as a whole, in its own order. Sharing what's beside an `&` is only alike too.
 - A word for nobody counts as blank in capitals or not, and is still printed as it was written.
 
 ### Distance
@@ -75,16 +81,16 @@
   itself. The jump is taken for a corner.
 - A reading at a turn is measured on the first leg with miles that has it, or else on the first that
   has it.
-- A home is in a box's reach within the tolerance, or three times that if their surnames are the same
-  or alike. That distance is along the route, so it goes around corners.
+- A home is in a box's reach within the tolerance, or three times that if their surnames are the
+  same or alike. That distance is along the route, so it goes around corners.
 - A home with a `lane_end` has the distance and the roadside of whichever of its two places is
   nearer to the box, or of the lane's end in a tie. The note says "up the lane at" only when that
   place is the lane's end, or neither can be measured.
 - A namesake is another home whose surname is the same as or like the box's, or its home's. It alone
-  is measured by the shortest way, which makes a nearer rival and never a nearer choice. That way goes
-  along the roads of my legs with miles, in either direction and beyond what I drive, and changes
-  roads at any of my turns, whenever I make it. It crosses an unplaced leg at its odometer length,
-  and every home on that leg's road stands at both of its ends.
+  is measured by the shortest way, which makes a nearer rival and never a nearer choice. That way
+  goes along the roads of my legs with miles, in either direction and beyond what I drive, and
+  changes roads at any of my turns, whenever I make it. It crosses an unplaced leg at its odometer
+  length, and every home on that leg's road stands at both of its ends.
 
 ### Choosing and marking
 - The better surname wins, then the shorter distance. A box across the road counts as half the
@@ -112,8 +118,8 @@
   and a negative one is raised to 0. A proposal is dropped if it would be refused in the turns, or
   if its length and the odometer's differ by more than a tenth plus 0.2 mile.
 - A landmark fits a proposal if its corrected mile is within the tolerance of its home's. Of the
-  proposals that enough landmarks fit, the one with the most fits wins, then the least total distance
-  for those fits, then the earliest first box in the book, then the earliest second.
+  proposals that enough landmarks fit, the one with the most fits wins, then the least total
+  distance for those fits, then the earliest first box in the book, then the earliest second.
 - The leg then works as if I'd written those miles. Being a landmark doesn't give a box its home.
 - An unplaced leg counts at its odometer length, in the summary too, and no home is looked for along
   it, or listed as having no box.

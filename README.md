@@ -125,8 +125,8 @@ out, and you can save them under a new name and use them as your own.
 | `--csv` | Prints only the list, as CSV. Open it in Excel by Data > From Text/CSV, as UTF-8, or accents may be garbled. |
 | `--miles` | Prints the turns as CSV in place of the list, with or without `--csv`. |
 
-The program exits with 0 when it prints, even if stops are marked. It exits with 1 for a mistake in a
-file, 2 for a wrong option or a file that can't be read, 3 if the output couldn't be written, and
+The program exits with 0 when it prints, even if stops are marked. It exits with 1 for a mistake in
+a file, 2 for a wrong option or a file that can't be read, 3 if the output couldn't be written, and
 141 if its pipe was closed.
 
 ## Writing roads, numbers and names
@@ -143,8 +143,9 @@ A house number may have letters, as in `12A` or `12 A`, but a fraction or a unit
 is `#`, Apt, Apartment, Lot, Rear, Suite or Unit right after the number, or any two words after the
 county's `number`.
 
-Unknown, N/A, None, Vacant, Occupant, Resident and Current Resident count as a blank surname. Write a
-word again in place of a ditto mark (`"`), which is refused. [NOTES.md](NOTES.md) has the finer rules.
+Unknown, N/A, None, Vacant, Occupant, Resident and Current Resident count as a blank surname. Write
+a word again in place of a ditto mark (`"`), which is refused. [NOTES.md](NOTES.md) has the finer
+rules.
 
 ## What's proved, and what's only tested
 These rules are proved for every run that prints a list. They take names and addresses as the
@@ -166,11 +167,12 @@ home whose surname is the same as or like the box's, or that of the box's home.
   either, distance separates the home from its namesakes, and no other box nearby competes for it.
 - A box that's left open is offered every home within three times the tolerance that has the same or
   a like surname, and none of those is `matched` with another box.
-- Miles that you wrote are never changed. Miles that were worked out agree with the odometer and with
-  more than half of the landmarks that were found. An unwritten box gets no address unless it's read
-  on a leg with miles.
+- Miles that you wrote are never changed. Miles that were worked out agree with the odometer and
+  with more than half of the landmarks that were found. An unwritten box gets no address unless it's
+  read on a leg with miles.
 
-`stet prove --list-claims` gives these exactly, along with some finer ones. These jobs are only tested:
+`stet prove --list-claims` gives these exactly, along with some finer ones. These jobs are only
+tested:
 - reading the files and the options, with every name, road and number, and passing the options and
   any worked-out miles on to the proved code
 - finding the landmarks, and the best miles for a blank leg

@@ -55,9 +55,8 @@ pub fn parse_apart(number: Str, road: Str) -> Address? {
   assemble(number.replace(" ", ""), road, spelling.road_key(road), unexplained: after_space)
 }
 
-// Every address that's read comes through here. What's unexplained is any text after the number
-// that no known road accounts for, and that's the only place where a fraction or a unit is looked
-// for.
+// Every address that's read comes through here. It's refused if a fraction or a unit begins the
+// unexplained text, which is whatever follows the number that no known road accounts for.
 fn assemble(number: Str, road: Str, road_key: Str, unexplained: Str = "") -> Address? {
   if road_key.is_empty() or starts_with_fraction_or_unit(unexplained) { return none }
   (try parse_bare(number)).on(road, road_key)

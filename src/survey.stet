@@ -332,11 +332,8 @@ pub spec fn Survey.names_match(self, box: Size, home: Size) -> Bool {
 }
 
 pub spec fn Survey.is_in_reach(self, box: Size, home: Size) -> Bool {
-  @is_within_along_route(
-    box,
-    home,
-    if @names_match(box, home) { @tolerance * 3 } else { @tolerance },
-  )
+  reach = if @names_match(box, home) { @tolerance * 3 } else { @tolerance }
+  @is_within_along_route(box, home, reach)
 }
 
 // The wrong side of the road adds half the tolerance at most, rounded up to a thousandth.
