@@ -6,10 +6,10 @@
 2. No home gets two boxes unless I wrote its address beside both, even when it's looked for in two
    places, or a box has its surname on both passes of a road.
 3. The program never chooses between neighbors who share a surname or a family name when distance
-   can't separate them. It separates them when the rival, by the shortest way, is more than the
-   tolerance farther from the box than its home is along the route. The roadside never does, since
+   can't separate them. For that, the rival has to be more than the tolerance farther from the box,
+   by the shortest way, than the box's home is along the route. The roadside has no say, since
    either box may stand across the road. Once I've written all but one, the program suggests that
-   one with a mark, since it may be a second box.
+   one with a mark, since the box may be a written home's second.
 4. An address that I wrote beside a box is the one that it gets.
 5. A stop without a mark has the right surname at the right distance. Any guess is marked.
 6. An odometer that runs steadily fast or slow doesn't move a box, and its error isn't carried past
